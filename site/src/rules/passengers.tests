@@ -1,0 +1,24 @@
+test "a list has as many different names as its flight says, in order" (
+  shift: u16,
+  flight: Flight,
+) {
+  list = Passengers(shift, flight).list
+  expect list.size == flight.listed and Set.of(list).size == list.size
+  expect list == list.sorted()
+}
+
+test "the travelers are different people" (shift: u16, flight: Flight) {
+  wanted = Passengers(shift, flight).wanted
+  expect wanted.size == flight.travelers and Set.of(wanted).size == wanted.size
+}
+
+// The page tells the player all three of these.
+test "names keep to their lengths and letters, and vowels alternate" (shift: u16, flight: Flight) {
+  for name in Passengers(shift, flight).list {
+    expect flight.shortest <= name.size <= flight.longest
+    expect name.bytes.all(letter => flight.alphabet().has(letter))
+    for at in 1..name.size {
+      expect flight.vowels.has(name[at]) != flight.vowels.has(name[at - 1])
+    }
+  }
+}
