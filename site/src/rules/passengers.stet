@@ -32,3 +32,8 @@ fn invent_name(edit rng: Rng, flight: Flight) -> Text {
 
   name
 }
+
+// Passengers that are chosen by hand. It's none if a wanted name isn't on the list.
+pub fn Passengers.chosen(take list: List<Text>, take wanted: List<Text>) -> Passengers? {
+  if wanted.all(name => list.has(name)) { Passengers { list, wanted } } else { none }
+}

@@ -1,0 +1,79 @@
+// One flight: who the driver has come for, and the signs that have been held up to them.
+import ./clues { Clue, candidates }
+import ./distance { distance }
+import ./passengers { Passengers }
+import ./sign { Sign }
+
+pub type Round {
+  pub readonly passengers: Passengers,
+  pub readonly signs: List<Text>,
+
+  // How many signs had been held up when each hint was taken.
+  pub readonly hints: List<Int>,
+}
+  // Nothing that happens in a round changes the list, or anyone's name.
+  claim every method { identical(@passengers, old @passengers) }
+
+pub fn Round.new(take passengers: Passengers) -> Round {
+  Round { passengers, signs: [], hints: [] }
+}
+
+// A sign that's been seen already, or that comes when everyone has been met, costs nothing.
+pub fn Round.hold_up(edit self, sign: Sign) {
+  spec is_new = not old @is_over() and not old @signs.has(sign)
+  claim if is_new { @signs == old @signs + [sign] } else { @signs == old @signs }
+  claim @hints == old @hints
+
+  if not @is_over() and not @signs.has(sign) { @signs.push(sign) }
+}
+
+// Asking twice before the next sign is one hint.
+pub fn Round.take_hint(edit self) {
+  claim @signs == old @signs
+
+  if not @is_over() and not @has_hint() { @hints.push(@signs.size) }
+}
+
+pub fn Round.has_hint(self) -> Bool { @hints.has(@signs.size) }
+
+// Travelers are numbered from 0.
+pub fn Round.travelers(self) -> List<Int> {
+  List.filled_by(@passengers.wanted.size, traveler => traveler)
+}
+
+pub fn Round.name_of(self, traveler: Int) -> Text { @passengers.wanted[traveler] }
+
+pub fn Round.has_met(self, traveler: Int) -> Bool { @signs.has(@name_of(traveler)) }
+
+pub fn Round.waiting(self) -> List<Int> { @travelers().filter(traveler => not @has_met(traveler)) }
+
+pub fn Round.is_over(self) -> Bool {
+  claim result == every name in @passengers.wanted { @signs.has(name) }
+
+  @passengers.wanted.all(name => @signs.has(name))
+}
+
+// A traveler answers each sign in turn, and stops once their own name has been held up.
+pub fn Round.clues(self, traveler: Int) -> List<Clue> {
+  require 0 <= traveler < @passengers.wanted.size
+  spec own_name = @passengers.wanted[traveler]
+  claim result.size <= @signs.size
+  claim every turn, clue in result {
+    clue.sign == @signs[turn] and clue.edits == distance(@signs[turn], own_name)
+  }
+
+  claim result.size == @signs.size or (result.size > 0 and @signs[result.size - 1] == own_name)
+
+  name = @name_of(traveler)
+  answered = if @signs.find(name) is some(turn) { turn + 1 } else { @signs.size }
+  @signs[..answered].map(sign => Clue { sign, edits: distance(sign, name) })
+}
+
+pub fn Round.candidates(self, traveler: Int) -> List<Text> {
+  require 0 <= traveler < @passengers.wanted.size
+
+  // A traveler's real name is never crossed off.
+  claim result.has(@passengers.wanted[traveler])
+
+  candidates(@passengers.list, @clues(traveler))
+}
