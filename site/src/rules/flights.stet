@@ -6,14 +6,17 @@ pub type Access = open | sealed
 
 pub table Flight | time: Str | origin: Str | consonants: Str | vowels: Str | shortest: Int
     | longest: Int | listed: Size | travelers: Size | access: Access | par: Int {
-  dawn      | "06:40" | "Korima"  | "KLMR"  | "AIO" | 3 | 7 | 15  | 1 | :open   | 2
-  morning   | "09:15" | "Selvadi" | "DLRSV" | "AEI" | 5 | 6 | 50  | 1 | :open   | 3
+  dawn      | "06:40" | "Korima"  | "KLMR"  | "AIO" | 3 | 7 | 15  | 1 | :open   | 3
+  morning   | "09:15" | "Selvadi" | "DLRSV" | "AEI" | 5 | 6 | 50  | 1 | :open   | 4
   noon      | "12:30" | "Tomeka"  | "KMNT"  | "AEO" | 4 | 5 | 200 | 1 | :sealed | 9
-  afternoon | "16:05" | "Zuremal" | "JLMRZ" | "AEU" | 3 | 7 | 30  | 3 | :open   | 4
-  dusk      | "19:50" | "Heviron" | "HLNRV" | "EIO" | 6 | 6 | 60  | 3 | :open   | 5
-  midnight  | "23:55" | "Vasiro"  | "LRSV"  | "AIO" | 4 | 6 | 300 | 3 | :sealed | 16
+  afternoon | "16:05" | "Zuremal" | "JLMRZ" | "AEU" | 3 | 7 | 30  | 3 | :open   | 5
+  dusk      | "19:50" | "Heviron" | "HLNRV" | "EIO" | 6 | 6 | 60  | 3 | :open   | 6
+  midnight  | "23:55" | "Vasiro"  | "LRSV"  | "AIO" | 4 | 6 | 300 | 3 | :sealed | 15
 }
 
 pub fn Flight.alphabet(self) -> List<u8> { concat([@consonants, @vowels]).sorted() }
 
 pub fn Flight.next(self) -> Flight? { Flight.all.get(Int(self) + 1) }
+
+// One letter, repeated to the length of the longest name. The answer to it counts that letter.
+pub fn Flight.run_of(self, letter: u8) -> Text { "{Char(letter)}".repeat(@longest) }

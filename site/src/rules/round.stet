@@ -77,3 +77,6 @@ pub fn Round.candidates(self, traveler: Int) -> List<Text> {
 
   candidates(@passengers.list, @clues(traveler))
 }
+
+// The candidates of each traveler who is still waiting.
+pub fn Round.crowds(self) -> List<List<Text>> { @waiting().map(traveler => @candidates(traveler)) }

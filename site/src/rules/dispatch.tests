@@ -1,0 +1,27 @@
+import ./passengers { Passengers }
+import ./round { Round }
+import ./sign { Sign }
+
+// Plays a round by hints alone, and returns how many signs it took.
+fn follow_hints(shift: Int, flight: Flight) -> Int {
+  var round = Round(Passengers(shift, flight))
+  while advise(flight, round.crowds(), round.signs) is some(given) {
+    expect given.offers.size >= 3
+    expect Set.of(given.offers.map(offer => offer.sign)).size == given.offers.size
+    expect given.offers.all(
+      offer => Sign.of(offer.sign) is not none and not round.signs.has(offer.sign)
+    )
+
+    promised = worst_case(given.best, round.crowds())
+    round.hold_up(Sign.of(given.best) else panic("the hint isn't a sign"))
+    expect round.crowds().all(crowd => crowd.size <= promised)
+  }
+
+  expect round.is_over()
+  round.signs.size
+}
+
+test "hints finish any flight, and never leave more names than they promised" {
+  expect follow_hints(each(1..=4), each(Flight.dawn, :morning, :noon, :afternoon, :dusk, :midnight))
+    <= 9
+}

@@ -1,0 +1,43 @@
+// Chooses among offered signs. A crowd is the candidates of one traveler who is still waiting.
+import ./distance { distance, fewest }
+
+// How many names in the crowd would still be candidates after this answer.
+pub spec fn left_after(sign: [u8], answer: Int, crowd: [Text]) -> Int {
+  crowd.count(name => fewest(sign, name) == answer)
+}
+
+// The most candidates that the sign could leave, whichever name is the traveler's.
+pub fn largest_group(sign: Str, crowd: [Text]) -> Int {
+  claim every name in crowd { left_after(sign, fewest(sign, name), crowd) <= result }
+  claim if crowd.is_empty() {
+    result == 0
+  } else {
+    any name in crowd { left_after(sign, fewest(sign, name), crowd) == result }
+  }
+
+  answers = crowd.map(name => distance(sign, name))
+  answers.map(answer => answers.count(other => other == answer)).max() else 0
+}
+
+// The most candidates that the sign could leave for any one traveler.
+pub fn worst_case(sign: Str, crowds: [List<Text>]) -> Int {
+  claim every crowd in crowds { largest_group(sign, crowd) <= result }
+  claim if crowds.is_empty() {
+    result == 0
+  } else {
+    any crowd in crowds { largest_group(sign, crowd) == result }
+  }
+
+  crowds.map(crowd => largest_group(sign, crowd)).max() else 0
+}
+
+// The offered sign with the smallest worst case. A tie goes to the one that was offered first.
+pub fn pick(offered: [Text], crowds: [List<Text>]) -> Text? {
+  claim (result is none) == offered.is_empty()
+  claim if result is some(best) {
+    offered.has(best)
+      and every sign in offered { worst_case(best, crowds) <= worst_case(sign, crowds) }
+  }
+
+  offered.min_by(sign => worst_case(sign, crowds))
+}
