@@ -1,0 +1,51 @@
+// The page's state, and everything that the player can do to it.
+import storage
+import ./rules/flights { Flight }
+import ./rules/shift { Move, Shift }
+import ./rules/sign { Sign, longest_sign, read_sign }
+
+live saved = storage.slot("shift", Shift(1))
+
+pub live shift = @saved.value
+pub var flight: Flight = @shift.latest_flight()
+pub live round = @shift.round(@flight)
+
+// What's being lettered. It's none until the player starts, which isn't the same as a blank sign,
+// so pressing Enter twice doesn't hold one up by accident.
+pub var draft: Text? = none
+pub live lettered: Sign? = read_sign(try @draft)
+
+var was_too_soon = false
+
+pub live complaint: Text? = if @draft is none {
+  if @was_too_soon { "Letter a sign first, or choose Blank." } else { none }
+} else if @lettered is some(sign) {
+  if @round.signs.has(sign) { "You've already held that one up." } else { none }
+} else {
+  "A sign takes up to {longest_sign} letters, from A to Z."
+}
+
+pub fn letter(text: Str) { @draft = text }
+
+pub fn add_letter(key: Str) {
+  so_far = @draft else ""
+  if so_far.size < longest_sign { @draft = so_far + key }
+}
+
+pub fn rub_out() {
+  letters = (@draft else return).chars.list()
+  @draft = letters[..max(letters.size - 1, 0)].map(char => "{char}").join("")
+}
+
+pub fn hold_up() {
+  @was_too_soon = @draft is none
+  sign = @lettered else return
+  if @complaint is not none { return }
+  play(:hold_up(sign))
+  @draft = none
+}
+
+fn play(move: Move) {
+  current = @flight
+  @saved.change(it => it.play(current, move))
+}

@@ -1,0 +1,9 @@
+import test_tabs { BrowserTab, css }
+
+pub fn hold_up(tab: BrowserTab, sign: Str) {
+  if sign.is_empty() { tab.click("Blank") } else { tab.type("Your sign", sign) }
+  tab.click(css("#hold-up"))
+}
+
+// The cells of the sign log, row by row.
+pub fn logged(tab: BrowserTab) -> List<Text> { tab.texts(css(".sign-log tbody td")) }

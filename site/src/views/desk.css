@@ -1,0 +1,32 @@
+.desk { display: grid; gap: 0.6rem; max-width: none }
+
+.lettering { display: flex; gap: 0.6rem }
+
+.lettering input {
+  flex: 1;
+  min-width: 0;
+  height: 3.25rem;
+  padding-inline: 0.9rem;
+  background: var(--paper);
+  color: var(--ink);
+  caret-color: var(--ink);
+  font: 700 clamp(1.15rem, 4.5vw, 1.6rem) var(--letters);
+  letter-spacing: 0.14em;
+  text-transform: uppercase;
+}
+
+.lettering input::placeholder {
+  color: var(--faint-ink);
+  font: 400 1.1rem var(--font-sans);
+  letter-spacing: normal;
+  text-transform: none;
+}
+
+.lettering button { height: 3.25rem; padding-inline: 1.2rem; font-size: 1.05rem }
+
+.keys { display: flex; flex-wrap: wrap; gap: 0.35rem }
+.keys button { height: 2.5rem; touch-action: manipulation }
+.keys .key { width: 2.4rem; padding: 0; font: 700 1.05rem var(--letters) }
+
+.complaint { margin: 0; color: #ffab9e }
+.complaint:empty { position: absolute }
