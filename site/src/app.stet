@@ -1,5 +1,6 @@
 import ./game
 import ./views/desk { Desk }
+import ./views/scene { Scene }
 import ./views/sign_log { SignLog }
 
 view Page() {
@@ -8,6 +9,7 @@ view Page() {
       <h1>"The Name at Arrivals"</h1>
     </header>
     <main>
+      <Scene/>
       if not game.round.is_over() { <Desk/> }
       if not game.round.signs.is_empty() { <SignLog/> }
     </main>
