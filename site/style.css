@@ -17,7 +17,7 @@
   --radius: 10px;
 }
 
-body { background: var(--hall) }
+html, body { background: var(--hall) }
 
 .page {
   max-width: 76rem;

@@ -27,6 +27,12 @@ pub live complaint: Text? = if @draft is none {
 
 pub fn letter(text: Str) { @draft = text }
 
+// Letters a whole sign that the player has picked, so that Enter will hold it up.
+pub fn suggest(sign: Str) {
+  @draft = sign
+  Window.focus("hold-up")
+}
+
 pub fn add_letter(key: Str) {
   so_far = @draft else ""
   if so_far.size < longest_sign { @draft = so_far + key }

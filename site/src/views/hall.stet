@@ -40,7 +40,7 @@ view Sky() {
     <path d="M612 158a12 12 0 0 1 15-12a18 18 0 0 1 34-2a12 12 0 0 1 18 14z"/>
   </g>
   <g class="plane">
-    <path d="M0 0L7 0L16 10H56Q68 11 71 17Q68 21 58 21H14Q6 19 0 0ZM28 17L19 31H26L46 17Z"/>
+    <path d="M0 0L7 0L16 10H56Q68 11 71 17Q68 21 58 21H14Q6 19 0 0ZM28 17H46L26 31H19Z"/>
   </g>
 }
 

@@ -1,0 +1,74 @@
+// An open passenger list. While a sign is being lettered, it shows how that would sort the names.
+import ../game
+import ../rules/hint { worst_case }
+import ./cast { look_of }
+import ./people { Portrait }
+import ./sheet { Label, Place, Sheet }
+
+pub view PassengerList() {
+  live sheet = Sheet(game.round, game.lettered)
+
+  <h2>"Passenger list"</h2>
+  <p class="forecast">
+    if game.lettered is some(sign) {
+      "Sorted by the answer each would give. At worst, this sign leaves "
+      <b>{worst_case(sign, game.round.crowds()).with_noun("name", "names")}</b>
+      if game.round.waiting().size > 1 { " for one traveler." } else { "." }
+    } else {
+      "Start a sign, or pick a name, to see how it would split the list."
+    }
+  </p>
+  <div class="sheet" class.sorted={game.lettered is not none} style.--lines={@sheet.lines}>
+    for (line, label) in @sheet.labels key line { <Caption line={line} label={label}/> }
+    for name in game.round.passengers.list {
+      if @sheet.places.get(name) is some(place) { <Name name={name} place={place}/> }
+    }
+  </div>
+}
+
+view Caption(line: Int, label: Label) {
+  match label {
+    :pool(pool) => <h3 style.--line={line}>
+      for traveler in pool.travelers { <Portrait look={look_of(game.flight, traveler)}/> }
+      {pool_title(pool.travelers, pool.names.size)}
+    </h3>
+    :group(edits, lines) => <div
+      class="group"
+      style.--line={line}
+      style.--span={lines}
+      aria-hidden="true"
+    >
+      "{edits}"
+    </div>
+    :title(title) => <h3 style.--line={line}>{title}</h3>
+  }
+}
+
+fn pool_title(travelers: [Int], names: Int) -> Text {
+  looks = travelers.map(traveler => look_of(game.flight, traveler).label)
+  who = if looks.size == 3 { "All three" } else { looks.join(" and ") }
+  "{who}: {names.with_noun("name fits", "names fit")}"
+}
+
+view Name(name: Str, place: Place) {
+  <button
+    type="button"
+    class="plain name {place.standing.name}"
+    style.--line={place.line}
+    style.--column={place.column}
+    aria-description={description(place)}
+    disabled={place.standing != :possible}
+    on.click={game.suggest(name)}
+  >
+    {name}
+  </button>
+}
+
+fn description(place: Place) -> Text {
+  if place.edits is some(edits) { return "would answer {edits}" }
+  match place.standing {
+    :possible => "still fits"
+    :met => "met"
+    :crossed_off => "crossed off"
+  }
+}

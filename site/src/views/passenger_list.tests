@@ -1,0 +1,42 @@
+// The first list is AKIMI AROM ILIKARI KIM KIMAKOL KIROM LOMOLO MIKIR MIRAK MIRAMIR MIRIK MOROMIR
+// RIKA RILOMAK ROKOLIR, and the traveler is MIRAK.
+import test_tabs { BrowserTab, css, open_tab, wait }
+import ../helpers { hold_up }
+
+with test_tabs
+
+// The names that are drawn level with the group that has this answer.
+fn names_beside(tab: BrowserTab, edits: Int) -> List<Text> {
+  band = tab.bounding_box(css(".group", text: "{edits}"))
+  tab.texts(css(".sheet .name"))
+    .filter(name => band.y <= tab.bounding_box(name).y < band.y + band.height)
+}
+
+test "a draft sorts the list by answer, and says what it could leave" {
+  tab = open_tab("/")
+  tab.click("Blank")
+  expect tab.texts(css(".group")) == ["3", "4", "5", "6", "7"]
+  expect tab.texts(css(".forecast b")) == ["6 names"]
+  wait(1s)
+  expect names_beside(tab, 4) == ["AROM", "RIKA"]
+  expect names_beside(tab, 7) == ["ILIKARI", "KIMAKOL", "MIRAMIR", "MOROMIR", "RILOMAK", "ROKOLIR"]
+}
+
+test "each answer crosses off the names that don't fit it" {
+  tab = open_tab("/")
+  expect tab.texts(css(".sheet h3")) == ["Bowler hat: 15 names fit"]
+  hold_up(tab, "")
+  expect tab.texts(css(".possible")) == ["AKIMI", "KIROM", "MIKIR", "MIRAK", "MIRIK"]
+  expect tab.count(css(".crossed_off")) == 10
+  hold_up(tab, "MIRIK")
+  expect tab.texts(css(".possible")) == ["MIRAK"]
+  expect tab.texts(css(".sheet h3")) == ["Bowler hat: 1 name fits", "Crossed off"]
+}
+
+test "picking a name letters it, and Enter holds it up" {
+  tab = open_tab("/")
+  tab.click("MIRIK")
+  expect tab.value("Your sign") == "MIRIK" and tab.count(css(".sign-log")) == 0
+  tab.press("enter")
+  expect tab.texts(css(".bubble .headline")) == ["1"]
+}
