@@ -1,3 +1,6 @@
+import widgets/tabs
+import ./game
+import ./views/board { Board }
 import ./views/gate { Gate }
 
 view Page() {
@@ -5,6 +8,9 @@ view Page() {
     <header class="masthead">
       <h1>"The Name at Arrivals"</h1>
     </header>
-    <main><Gate/></main>
+    <main>
+      <Board/>
+      <tabs.Panel id="flights"><Gate key={game.flight}/></tabs.Panel>
+    </main>
   </div>
 }

@@ -25,6 +25,17 @@ pub live complaint: Text? = if @draft is none {
   "A sign takes up to {longest_sign} letters, from A to Z."
 }
 
+pub fn go_to(chosen: Flight) {
+  if chosen == @flight { return }
+  @flight = chosen
+  put_sign_away()
+}
+
+fn put_sign_away() {
+  @draft = none
+  @was_too_soon = false
+}
+
 pub fn letter(text: Str) { @draft = text }
 
 // Letters a whole sign that the player has picked, so that Enter will hold it up.
@@ -48,7 +59,7 @@ pub fn hold_up() {
   sign = @lettered else return
   if @complaint is not none { return }
   play(:hold_up(sign))
-  @draft = none
+  put_sign_away()
 }
 
 fn play(move: Move) {

@@ -7,3 +7,5 @@ pub fn hold_up(tab: BrowserTab, sign: Str) {
 
 // The cells of the sign log, row by row.
 pub fn logged(tab: BrowserTab) -> List<Text> { tab.texts(css(".sign-log tbody td")) }
+
+pub fn go_to(tab: BrowserTab, origin: Str) { tab.click(css(".board .origin", text: origin)) }

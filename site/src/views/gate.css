@@ -28,3 +28,19 @@
   .gate { grid-template: auto 1fr / minmax(0, 7fr) minmax(0, 5fr); align-items: start }
   .clipboard { grid-area: 1 / 2 / span 2; min-height: 30rem }
 }
+
+.briefing {
+  display: flex;
+  align-items: baseline;
+  justify-content: space-between;
+  gap: 1.5rem;
+  margin-block: 0.8rem 0.9rem;
+}
+
+.briefing p { margin: 0; max-width: none }
+.tally { flex: none; color: var(--muted-foreground) }
+.tally b { color: var(--yellow) }
+
+@media (width < 34rem) {
+  .briefing { flex-direction: column; gap: 0.2rem }
+}
