@@ -24,6 +24,11 @@ html, body { background: var(--hall) }
   margin-inline: auto;
   padding: 1rem clamp(0.75rem, 2.5vw, 1.5rem) 3rem;
   background: none;
+  --background: var(--hall);
+  --card: var(--panel);
+  --popover: var(--panel);
+  --secondary: #283145;
+  --border: var(--rule);
 }
 
 button.primary { background: var(--yellow); color: var(--ink); font-weight: 700 }

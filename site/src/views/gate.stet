@@ -2,6 +2,7 @@
 import ../game
 import ../rules/flights { Flight }
 import ./desk { Desk }
+import ./notebook { Notebook }
 import ./passenger_list { PassengerList }
 import ./scene { Scene }
 import ./sign_log { SignLog }
@@ -19,7 +20,7 @@ pub view Gate() {
       if not game.round.is_over() { <Desk/> }
     </div>
     <section class="clipboard light">
-      if game.flight.access == :open { <PassengerList/> } else { <h2>"The list is sealed"</h2> }
+      if game.flight.access == :open { <PassengerList/> } else { <Notebook/> }
     </section>
     if not game.round.signs.is_empty() { <div class="history"><SignLog/></div> }
   </div>

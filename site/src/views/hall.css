@@ -62,7 +62,7 @@
 
 .frame { fill: var(--wall) }
 .sill, .floor { fill: var(--floor) }
-.tiles { fill: none; stroke: var(--wall); opacity: 0.6 }
+.grout { fill: none; stroke: var(--wall); opacity: 0.6 }
 
 .rope { fill: none; stroke: #8f2234; stroke-width: 5 }
 .post { fill: #d9a62b }

@@ -17,7 +17,7 @@ pub view Hall(flight: Flight) {
     <rect class="sill" y="212" width="720" height="7"/>
     <rect class="floor" y="292" width="720" height="68"/>
     <path
-      class="tiles"
+      class="grout"
       d="M0 312H720M0 338H720M110 292L40 360M235 292L200 360M360 292V360M485 292L520 360M610 292L680 360"
     />
   </g>

@@ -1,6 +1,6 @@
 .shadow { fill: #00000026 }
 .trousers { fill: #2b2f3c }
-.uniform { fill: #26375e }
+.uniform { fill: #465678 }
 
 .line, .arms, .sleeve, .seams, .straps, .headband {
   fill: none;
@@ -9,7 +9,7 @@
 }
 
 .line { stroke: #1d1a19; stroke-width: 2 }
-.arms { stroke: #26375e; stroke-width: 16 }
+.arms { stroke: #465678; stroke-width: 16 }
 .sleeve { stroke-width: 13 }
 .seams, .straps { stroke: #00000038; stroke-width: 2 }
 .headband { stroke: #f1f1f4; stroke-width: 4 }

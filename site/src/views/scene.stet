@@ -3,6 +3,7 @@ import ../game
 import ./cast { look_of }
 import ./hall { Barrier, Hall }
 import ./people { Driver, Traveler }
+import ./words { edits_in_words, sign_in_words }
 
 // The last sign stays up, with its answers, until the player starts on the next.
 live is_raised = game.draft is none and not game.round.signs.is_empty()
@@ -72,9 +73,9 @@ fn caption() -> Text {
   sign = game.round.signs.last() else return "You haven't held up a sign yet."
   replies = game.round.travelers().filter_map(traveler => {
     edits = try latest_answer(traveler)
-    words = if edits == 0 { "That's me!" } else { "{edits.with_noun("edit", "edits")}." }
+    words = if edits == 0 { "That's me!" } else { "{edits_in_words(edits)}." }
     "{look_of(game.flight, traveler).label}: “{words}”"
   })
 
-  "You held up {if sign.is_empty() { "a blank sign" } else { sign }}. {replies.join(" ")}"
+  "You held up {sign_in_words(sign)}. {replies.join(" ")}"
 }

@@ -1,0 +1,49 @@
+// In shift 1, the traveler from Tomeka is MOKO, and those from Vasiro are VIRIV, ALOS and RAVOS.
+import test_tabs { css, open_tab }
+import ../helpers { go_to, hold_up }
+
+with test_tabs
+
+test "nonsense signs fill in the length, the letters and their order" {
+  tab = open_tab("/")
+  go_to(tab, "Tomeka")
+  expect tab.count(css(".sheet")) == 0
+  tab.click("Find the length")
+  tab.click("Hold it up blank")
+  expect tab.texts(css(".length")) == ["4 letters"]
+
+  for letter in ["A", "K", "O"] {
+    tab.click(css(".tile b", text: letter))
+    expect tab.value("Your sign") == letter.repeat(5)
+    tab.click("Hold it up")
+  }
+
+  expect tab.texts(css(".tile b")) == ["A", "E", "K", "M", "N", "O", "T"]
+  expect tab.texts(css(".tile small")) == ["×0", "?", "×1", "?", "?", "×2", "?"]
+
+  for sign in ["OKO", "KM", "TOKO"] { hold_up(tab, sign) }
+  expect tab.texts(css(".orders li")) == ["has O…K…O", "no K…M"]
+  expect not tab.screen().contains("MOKO")
+}
+
+test "a guess is checked against the answers, without giving the name away" {
+  tab = open_tab("/")
+  go_to(tab, "Tomeka")
+  for sign in ["", "OOOOO"] { hold_up(tab, sign) }
+  tab.type("Your sign", "TOMEK")
+  expect tab.texts(css(".verdict")) == ["TOMEK would have said 5 to a blank sign, not 4."]
+  tab.type("Your sign", "MOKA")
+  expect tab.texts(css(".verdict")) == ["MOKA would have said 4 to OOOOO, not 3."]
+  tab.type("Your sign", "NOTO")
+  expect tab.texts(css(".verdict")) == ["NOTO fits every answer so far."]
+}
+
+test "each of three travelers has their own notes" {
+  tab = open_tab("/")
+  go_to(tab, "Vasiro")
+  for sign in ["", "VVVVVV"] { hold_up(tab, sign) }
+  expect tab.texts(css(".length")) == ["5 letters", "4 letters", "5 letters"]
+  expect tab.texts(css(".tile:disabled small")) == ["×2", "×0", "×1"]
+  hold_up(tab, "ALOS")
+  expect tab.texts(css(".notes .met")) == ["ALOS"] and tab.count(css(".tiles")) == 2
+}

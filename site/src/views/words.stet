@@ -1,0 +1,7 @@
+// Phrases that several views share.
+
+pub fn sign_in_words(sign: Str) -> Text {
+  if sign.is_empty() { "a blank sign" } else { sign }
+}
+
+pub fn edits_in_words(edits: Int) -> Text { edits.with_noun("edit", "edits") }
