@@ -29,6 +29,9 @@ html, body { background: var(--hall) }
   --popover: var(--panel);
   --secondary: #283145;
   --border: var(--rule);
+  --row-background: transparent;
 }
 
 button.primary { background: var(--yellow); color: var(--ink); font-weight: 700 }
+
+.lettered { font-family: var(--letters); letter-spacing: 0.12em }

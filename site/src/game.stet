@@ -1,5 +1,6 @@
 // The page's state, and everything that the player can do to it.
 import storage
+import ./rules/dispatch { Hint, advise }
 import ./rules/flights { Flight }
 import ./rules/shift { Move, Shift }
 import ./rules/sign { Sign, longest_sign, read_sign }
@@ -9,6 +10,13 @@ live saved = storage.slot("shift", Shift(1))
 pub live shift = @saved.value
 pub var flight: Flight = @shift.latest_flight()
 pub live round = @shift.round(@flight)
+
+// A hint lasts until the next sign is held up.
+pub live hint: Hint? = if @round.has_hint() {
+  advise(@flight, @round.crowds(), @round.signs)
+} else {
+  none
+}
 
 // What's being lettered. It's none until the player starts, which isn't the same as a blank sign,
 // so pressing Enter twice doesn't hold one up by accident.
@@ -60,6 +68,10 @@ pub fn hold_up() {
   if @complaint is not none { return }
   play(:hold_up(sign))
   put_sign_away()
+}
+
+pub fn take_hint() {
+  if not @round.has_hint() { play(:take_hint) }
 }
 
 fn play(move: Move) {

@@ -27,6 +27,8 @@
 .keys { display: flex; flex-wrap: wrap; gap: 0.35rem }
 .keys button { height: 2.5rem; touch-action: manipulation }
 .keys .key { width: 2.4rem; padding: 0; font: 700 1.05rem var(--letters) }
+.keys .end { margin-inline-start: auto }
+.keys .end > :global(button) { height: 2.5rem }
 
 .complaint { margin: 0; color: #ffab9e }
 .complaint:empty { position: absolute }

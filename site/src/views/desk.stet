@@ -2,6 +2,7 @@
 import icons { Icon }
 import ../game
 import ../rules/sign { longest_sign }
+import ./radio { Radio }
 
 pub view Desk() {
   <form class="desk" on.submit={game.hold_up()}>
@@ -32,6 +33,7 @@ pub view Desk() {
         <Icon name={icons.delete}/>
       </button>
       <button type="button" on.click={game.letter("")}>"Blank"</button>
+      <span class="end"><Radio/></span>
     </div>
     <p id="complaint" class="complaint" role="alert">{game.complaint else ""}</p>
   </form>

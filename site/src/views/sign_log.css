@@ -1,7 +1,5 @@
 .sign-log { max-height: 26rem }
 
-b { font-family: var(--letters); letter-spacing: 0.12em }
-
 .answer {
   display: inline-block;
   min-width: 1.9rem;

@@ -3,6 +3,7 @@ import fields
 import extra/data_table
 import ../game
 import ./cast { look_of }
+import ./words { SignText }
 
 data Turn { number: Int, sign: Text }
 Turn is fields.Fields
@@ -26,8 +27,7 @@ pub view SignLog() {
     view cell(turn, field) {
       match field {
         "number" => "{turn.number}"
-        "sign" if turn.sign.is_empty() => <i>"blank"</i>
-        "sign" => <b>{turn.sign}</b>
+        "sign" => <SignText sign={turn.sign}/>
         else => <Answer
           turn={turn.number - 1}
           traveler={field.to_int() else panic("not a traveler")}

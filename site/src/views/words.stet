@@ -5,3 +5,7 @@ pub fn sign_in_words(sign: Str) -> Text {
 }
 
 pub fn edits_in_words(edits: Int) -> Text { edits.with_noun("edit", "edits") }
+
+pub view SignText(sign: Str) {
+  if sign.is_empty() { <i>"blank"</i> } else { <b class="lettered">{sign}</b> }
+}

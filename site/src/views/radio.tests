@@ -1,0 +1,44 @@
+import test_tabs { css, open_tab, wait }
+import ../helpers { go_to, hold_up, logged }
+
+with test_tabs
+
+test "a hint shows each offer's worst case, and letters the smallest" {
+  tab = open_tab("/")
+  hold_up(tab, "")
+  tab.click("Hint, for a star")
+
+  // AKIMI, KIROM, MIKIR, MIRAK and MIRIK are left, and would answer MIRIK with 4, 3, 2, 1 and 0.
+  expect tab.texts(css(".offers tbody td"))
+    == ["MIRIK", "1", "LMKKI", "2", "RRLK", "2", "AAAAAAA", "3"]
+  expect tab.is_visible("Dispatch says to try MIRIK")
+
+  tab.click("Letter it")
+  wait(100ms)
+  expect tab.value("Your sign") == "MIRIK" and logged(tab) == ["1", "blank", "5"]
+}
+
+test "a hint costs a star, even if it's closed and the page is reloaded" {
+  tab = open_tab("/")
+  tab.click("Hint, for a star")
+  tab.click("Close")
+  expect tab.value("Your sign") == ""
+  tab.reload()
+  expect tab.is_visible("Hint")
+  hold_up(tab, "MIRAK")
+  expect tab.attribute(css(".board .stars"), "aria-label") == "2 of 3 stars"
+}
+
+test "hints alone meet three travelers on a sealed list" {
+  tab = open_tab("/")
+  go_to(tab, "Vasiro")
+  for _ in 0..9 {
+    if tab.count(css("#hint")) == 0 { break }
+    tab.click(css("#hint"))
+    tab.click("Letter it")
+    wait(100ms)
+    tab.press("enter")
+  }
+
+  expect tab.texts(css(".bubble .headline")) == ["VIRIV", "ALOS", "RAVOS"]
+}
