@@ -43,8 +43,9 @@ test "the round and its name outlast a reload" {
   tab = open_tab("/")
   hold_up(tab, "MIRIK")
   tab.reload()
+  expect logged(tab) == ["1", "MIRIK", "1"]
   hold_up(tab, "MIRAK")
-  expect logged(tab) == ["2", "MIRAK", "Met", "1", "MIRIK", "1"]
+  expect tab.is_visible("Welcome, MIRAK!")
 }
 
 test "two tabs play the same round" {

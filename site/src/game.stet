@@ -68,6 +68,7 @@ pub fn hold_up() {
   if @complaint is not none { return }
   play(:hold_up(sign))
   put_sign_away()
+  if @round.is_over() { Window.focus("result") }
 }
 
 pub fn take_hint() {

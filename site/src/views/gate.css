@@ -26,7 +26,9 @@
 
 @media (width >= 58rem) {
   .gate { grid-template: auto 1fr / minmax(0, 7fr) minmax(0, 5fr); align-items: start }
-  .clipboard { grid-area: 1 / 2 / span 2; min-height: 30rem }
+  .clipboard { grid-area: 1 / 2 / span 2; align-self: stretch }
+  .over { grid-template-rows: auto }
+  .over .clipboard { grid-row: 1; align-content: center }
 }
 
 .briefing {

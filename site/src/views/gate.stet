@@ -2,28 +2,38 @@
 import ../game
 import ../rules/flights { Flight }
 import ./desk { Desk }
+import ./ending { LineUps, Result }
 import ./notebook { Notebook }
 import ./passenger_list { PassengerList }
 import ./scene { Scene }
 import ./sign_log { SignLog }
 
 pub view Gate() {
+  live is_over = game.round.is_over()
+
   <div class="briefing">
     <p>{briefing(game.flight)}</p>
     <p class="tally">
       <b>"{game.round.signs.size.with_noun("sign", "signs")}"</b>" · par {game.flight.par}"
     </p>
   </div>
-  <div class="gate">
+  <div class="gate" class.over={@is_over}>
     <div class="floor">
       <Scene/>
-      if not game.round.is_over() { <Desk/> }
+      if not @is_over { <Desk/> }
     </div>
     <section class="clipboard light">
-      if game.flight.access == :open { <PassengerList/> } else { <Notebook/> }
+      if @is_over {
+        <Result/>
+      } else if game.flight.access == :open {
+        <PassengerList/>
+      } else {
+        <Notebook/>
+      }
     </section>
-    if not game.round.signs.is_empty() { <div class="history"><SignLog/></div> }
+    if not @is_over and not game.round.signs.is_empty() { <div class="history"><SignLog/></div> }
   </div>
+  if @is_over { <LineUps/> }
 }
 
 table briefing(flight: Flight) -> Str {

@@ -6,9 +6,10 @@ import ./people { Driver, Traveler }
 import ./words { edits_in_words, sign_in_words }
 
 // The last sign stays up, with its answers, until the player starts on the next.
-live is_raised = game.draft is none and not game.round.signs.is_empty()
+live draft = if game.round.is_over() { none } else { game.draft }
+live is_raised = @draft is none and not game.round.signs.is_empty()
 
-live shown_sign: Text = if game.draft is some(draft) {
+live shown_sign: Text = if @draft is some(draft) {
   draft.trim().upper_ascii()
 } else {
   game.round.signs.last() else "???"

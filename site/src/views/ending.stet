@@ -1,0 +1,94 @@
+// The end of a flight: its stars, and every sign lined up against every name.
+import ../game
+import ../rules/clues { candidates }
+import ../rules/stars { Star, stars }
+import ./alignment { Alignment, Legend, tally }
+import ./cast { look_of }
+import ./people { Portrait }
+import ./words { SignText, edits_in_words }
+
+pub view Result() {
+  live won = stars(game.round, game.flight.par)
+  live signs = game.round.signs.size.with_noun("sign", "signs")
+
+  <div class="result">
+    <h2 id="result" tabindex="-1">"Welcome, {listed(game.round.passengers.wanted)}!"</h2>
+    <p>"You narrowed down a list of {game.flight.listed} with {@signs}."</p>
+    <ul>
+      for star in Star.all {
+        <li class.won={@won.has(star)}>
+          <span role="img" aria-label={if @won.has(star) { "Won:" } else { "Missed:" }}>
+            "★"
+          </span>
+          {goal(star)}
+        </li>
+      }
+    </ul>
+    if game.flight.next() is some(next) {
+      <button class="primary" on.click={game.go_to(next)}>
+        "Meet the {next.time} from {next.origin}"
+      </button>
+    }
+  </div>
+}
+
+fn listed(names: [Text]) -> Text {
+  if names.size < 2 { return names.join("") }
+  "{names[..names.size - 1].join(", ")} and {names[names.size - 1]}"
+}
+
+fn goal(star: Star) -> Text {
+  match star {
+    :everyone_met => "Everyone met"
+    :within_par => "{game.flight.par} signs or fewer"
+    :no_hints => "No hints"
+  }
+}
+
+pub view LineUps() {
+  <section class="line-ups">
+    <header>
+      <hgroup>
+        <h2>"What they were counting"</h2>
+        <p>"Your sign is on top, and the name is underneath."</p>
+      </hgroup>
+      <Legend/>
+    </header>
+    <ol class.party={game.flight.travelers > 1}>
+      for turn, sign in game.round.signs key turn {
+        <li>
+          <h3>
+            <small>
+              "Sign {turn + 1}" if game.round.hints.has(turn) { ", after a hint" }
+            </small>
+            <SignText sign={sign}/>
+          </h3>
+          for traveler in game.round.travelers() {
+            <LineUp turn={turn} sign={sign} traveler={traveler}/>
+          }
+        </li>
+      }
+    </ol>
+  </section>
+}
+
+view LineUp(turn: Int, sign: Str, traveler: Int) {
+  live name = game.round.name_of(traveler)
+  live clues = game.round.clues(traveler)
+
+  <figure class.unanswered={turn >= @clues.size}>
+    <Alignment sign={sign} name={@name}/>
+    <figcaption>
+      <Portrait look={look_of(game.flight, traveler)}/>
+      match @clues.get(turn)?.edits {
+        none => <p>"Already met"</p>
+        some(0) => <p><b>"That's me!"</b></p>
+        some(edits) => <p>
+          left = candidates(game.round.passengers.list, @clues[..turn + 1]).size
+          <b>{edits_in_words(edits)}</b>": {tally(sign, @name)}"
+          <small>"{left.with_noun("name", "names")} left"</small>
+        </p>
+      }
+    </figcaption>
+  </figure>
+}

@@ -1,0 +1,53 @@
+import test_tabs { BrowserTab, css, open_tab }
+import ../helpers { go_to, hold_up }
+
+with test_tabs
+
+// Reads one row of letters or marks from each drawing of the sign at this position.
+fn drawn(tab: BrowserTab, sign: Int, row: Str) -> Text {
+  tab.texts(css(".line-ups ol > li:nth-child({sign}) .{row}")).join("")
+}
+
+test "the ending lines each sign up against the name" {
+  tab = open_tab("/")
+  for sign in ["AMIRO", "", "MIRAK"] { hold_up(tab, sign) }
+  expect drawn(tab, 1, "top") == "AMIRO·"
+  expect drawn(tab, 1, "symbol") == "×|||↓+"
+  expect drawn(tab, 1, "bottom") == "·MIRAK"
+  expect drawn(tab, 2, "top") == "·····" and drawn(tab, 2, "bottom") == "MIRAK"
+  expect drawn(tab, 3, "symbol") == "|||||"
+  expect tab.texts(css(".line-ups figcaption b")) == ["3 edits", "5 edits", "That's me!"]
+  expect tab.has_text(css(".line-ups"), "3 edits: 1 replaced, 1 inserted, 1 deleted")
+
+  // AKIMI, AROM, KIROM, MIRAK and MIRIK need three edits, and all but AROM have five letters.
+  expect tab.texts(css(".line-ups figcaption small")) == ["5 names left", "4 names left"]
+}
+
+test "with three travelers, every sign meets every name" {
+  tab = open_tab("/")
+  go_to(tab, "Zuremal")
+  for sign in ["LUJ", "MUJU", "EREMEJ"] { hold_up(tab, sign) }
+  expect tab.is_visible("Welcome, MUJU, LUJ and EREMEJ!") and tab.is_focused(css("#result"))
+  expect tab.count(css(".alignment")) == 9
+  expect drawn(tab, 1, "bottom") == "MUJULUJEREMEJ"
+  expect tab.count(css(".unanswered")) == 3
+}
+
+test "the result says which stars were won, and leads to the next flight" {
+  tab = open_tab("/")
+  tab.click("Hint, for a star")
+  tab.click("Close")
+  for sign in ["KIM", "AROM", "MIRAK"] { hold_up(tab, sign) }
+  expect tab.is_visible("You narrowed down a list of 15 with 3 signs.")
+  expect tab.texts(css(".result .won")) == ["★Everyone met", "★3 signs or fewer"]
+  expect tab.texts(css(".line-ups h3 small")) == ["Sign 1, after a hint", "Sign 2", "Sign 3"]
+  tab.click("Meet the 09:15 from Selvadi")
+  expect tab.texts(css(".sheet h3")) == ["Glasses: 50 names fit"]
+}
+
+test "a round that another tab finishes doesn't leave a draft in the driver's hands" {
+  (first, second) = (open_tab("/"), open_tab("/"))
+  second.type("Your sign", "KIM")
+  hold_up(first, "MIRAK")
+  expect second.attribute(css(".raised .marker"), "data-text") == "MIRAK"
+}
