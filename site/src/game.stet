@@ -2,7 +2,7 @@
 import storage
 import ./rules/dispatch { Hint, advise }
 import ./rules/flights { Flight }
-import ./rules/shift { Move, Shift }
+import ./rules/shift { Move, Shift, ShiftNumber }
 import ./rules/sign { Sign, longest_sign, read_sign }
 
 live saved = storage.slot("shift", Shift(1))
@@ -23,6 +23,8 @@ pub live hint: Hint? = if @round.has_hint() {
 pub var draft: Text? = none
 pub live lettered: Sign? = read_sign(try @draft)
 
+pub var is_report_open = false
+
 var was_too_soon = false
 
 pub live complaint: Text? = if @draft is none {
@@ -36,6 +38,15 @@ pub live complaint: Text? = if @draft is none {
 pub fn go_to(chosen: Flight) {
   if chosen == @flight { return }
   @flight = chosen
+  put_sign_away()
+}
+
+pub fn show_report(is_open: Bool) { @is_report_open = is_open }
+
+pub fn start_shift(number: ShiftNumber) {
+  @saved.set(Shift(number))
+  @flight = :dawn
+  @is_report_open = false
   put_sign_away()
 }
 

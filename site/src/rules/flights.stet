@@ -16,7 +16,5 @@ pub table Flight | time: Str | origin: Str | consonants: Str | vowels: Str | sho
 
 pub fn Flight.alphabet(self) -> List<u8> { concat([@consonants, @vowels]).sorted() }
 
-pub fn Flight.next(self) -> Flight? { Flight.all.get(Int(self) + 1) }
-
 // One letter, repeated to the length of the longest name. The answer to it counts that letter.
 pub fn Flight.run_of(self, letter: u8) -> Text { "{Char(letter)}".repeat(@longest) }

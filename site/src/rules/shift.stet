@@ -4,6 +4,7 @@ import ./flights { Flight }
 import ./passengers { Passengers }
 import ./round { Round }
 import ./sign { Sign }
+import ./stars { stars }
 
 pub type ShiftNumber = Int where 1 <= it <= 999_999, "Choose a number from 1 to 999,999."
 
@@ -39,3 +40,13 @@ pub fn Shift.round(self, flight: Flight) -> Round {
 }
 
 pub fn Shift.latest_flight(self) -> Flight { @log.last()?.flight else Flight.dawn }
+
+// The first flight from this one on where someone is waiting, or else the first that was skipped.
+pub fn Shift.next_flight(self, from: Flight) -> Flight? {
+  unfinished = Flight.all.filter(flight => not @round(flight).is_over())
+  unfinished.min_by(flight => (Int(flight) < Int(from), Int(flight)))
+}
+
+pub fn Shift.stars_for(self, flight: Flight) -> Int { stars(@round(flight), flight.par).size }
+
+pub fn Shift.total_stars(self) -> Int { Flight.all.sum(flight => @stars_for(flight)) }

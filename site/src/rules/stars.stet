@@ -1,7 +1,10 @@
 // A flight's score. Each of its three stars is won or missed by itself.
+import ./flights { Flight }
 import ./round { Round }
 
 pub type Star = everyone_met | within_par | no_hints
+
+pub const most_stars = Star.all.size * Flight.all.size
 
 pub fn stars(round: Round, par: Int) -> List<Star> {
   if not round.is_over() { return [] }

@@ -3,7 +3,6 @@ import icons { Icon }
 import widgets/tabs
 import ../game
 import ../rules/flights { Flight }
-import ../rules/stars { stars }
 
 pub view Board() {
   <tabs.Tabs
@@ -25,7 +24,7 @@ view Arrival(flight: Flight) {
   <span class="origin">{flight.origin}</span>
   <span class="state">
     if @round.is_over() {
-      <Stars count={stars(@round, flight.par).size}/>
+      <Stars count={game.shift.stars_for(flight)}/>
     } else {
       "{@round.waiting().size} waiting"
       if flight.access == :sealed { <Icon name={icons.lock}/> }

@@ -24,10 +24,12 @@ pub view Result() {
         </li>
       }
     </ul>
-    if game.flight.next() is some(next) {
+    if game.shift.next_flight(game.flight) is some(next) {
       <button class="primary" on.click={game.go_to(next)}>
         "Meet the {next.time} from {next.origin}"
       </button>
+    } else {
+      <button class="primary" on.click={game.show_report(true)}>"Finish the shift"</button>
     }
   </div>
 }

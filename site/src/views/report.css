@@ -1,0 +1,4 @@
+.report { width: min(38rem, 100vw - 1.5rem); max-width: none }
+
+form { max-width: none; margin-top: 1.2rem }
+input { max-width: 9rem }

@@ -1,0 +1,75 @@
+// The report on a shift, which is also where the next one starts.
+import fields
+import extra/data_table
+import widgets/dialog
+import ../game
+import ../rules/flights { Flight }
+import ../rules/shift { ShiftNumber }
+import ../rules/stars { most_stars }
+import ./board { Stars }
+
+pub view Report() {
+  live is_done = game.shift.next_flight(:dawn) is none
+
+  <dialog.Dialog aria-label="Shift report" class="report" on.close={game.show_report(false)}>
+    <h2>
+      "Shift {game.shift.number}" if @is_done { " is over" } else { " so far" }
+    </h2>
+    <p>
+      if @is_done { "Everyone has a ride, and you" } else { "You" }
+      " have {game.shift.total_stars()} of {most_stars} stars."
+    </p>
+    <Flights/>
+    <NewShift/>
+  </dialog.Dialog>
+}
+
+data Row { origin: Text, met: Text, signs: Int, par: Int, stars: Int }
+Row is fields.Fields
+
+fn row_for(flight: Flight) -> Row {
+  round = game.shift.round(flight)
+  names = round.passengers.wanted.map(name => if round.signs.has(name) { copy name } else { "?" })
+  Row {
+    origin: flight.origin,
+    met: names.join(", "),
+    signs: round.signs.size,
+    par: flight.par,
+    stars: game.shift.stars_for(flight),
+  }
+}
+
+view Flights() {
+  live columns = [
+    data_table.column("origin", "From"),
+    data_table.column("met", "Travelers"),
+    data_table.column("signs", "Signs"),
+    data_table.column("par", "Par"),
+    data_table.column("stars", "Stars"),
+  ]
+  live flights = data_table.table(Flight.all.map(row_for), row => row.origin, @columns)
+
+  <data_table.Table table={@flights} label="Flights" cards={false}>
+    view cell(row, field) {
+      if field == "stars" { <Stars count={row.stars}/> } else { {@flights.cell_text(row, field)} }
+    }
+  </data_table.Table>
+}
+
+view NewShift() {
+  var number: ShiftNumber? = ShiftNumber.of(game.shift.number + 1) else 1
+
+  <form on.submit={if @number is some(chosen) { game.start_shift(chosen) }}>
+    <label>
+      "Next shift's number"
+      <input inputmode="numeric" value={edit @number}/>
+      <small>
+        "A friend who plays the same number gets the same passengers. Starting a shift clears this one."
+      </small>
+    </label>
+    <footer>
+      <button type="button" autofocus on.click={game.show_report(false)}>"Close"</button>
+      <button class="primary" disabled={@number is none}>"Start that shift"</button>
+    </footer>
+  </form>
+}
