@@ -1,13 +1,19 @@
+import icons { Icon }
 import widgets/tabs
 import ./game
 import ./views/board { Board }
 import ./views/gate { Gate }
+import ./views/help { Help }
 import ./views/report { Report }
 
 view Page() {
-  <div class="page dark">
+  var is_help_open = false
+
+  <div class="page dark" on.keydown={type_on_sign(event)}>
     <header class="masthead">
+      <span class="pictogram"><Icon name={icons.plane_landing}/></span>
       <h1>"The Name at Arrivals"</h1>
+      <button on.click={@is_help_open = true}>"How to play"</button>
       <button on.click={game.show_report(true)}>
         "Shift {game.shift.number} · ★ {game.shift.total_stars()}"
       </button>
@@ -16,6 +22,18 @@ view Page() {
       <Board/>
       <tabs.Panel id="flights"><Gate key={game.flight}/></tabs.Panel>
     </main>
+    if @is_help_open { <Help on.close={@is_help_open = false}/> }
     if game.is_report_open { <Report/> }
   </div>
+}
+
+// A letter that's typed anywhere goes on the sign, so nobody has to click in the field first.
+fn type_on_sign(event: KeyEvent) {
+  if event.in_text_field or event.ctrl or event.meta or event.alt { return }
+  if game.round.is_over() or event.key.size != 1 { return }
+  if event.key[0] is 'a'..='z' | 'A'..='Z' {
+    event.prevent_default()
+    game.add_letter(event.key)
+    Window.focus("sign")
+  }
 }

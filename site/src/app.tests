@@ -1,6 +1,6 @@
 // In shift 1, the first traveler is MIRAK.
 import test_tabs { css, open_tab, role }
-import ./helpers { hold_up, logged }
+import ./helpers { go_to, hold_up, logged }
 
 with test_tabs
 
@@ -65,4 +65,42 @@ test "a damaged save starts a fresh shift" {
   tab.reload()
   hold_up(tab, "MIRIK")
   expect logged(tab) == ["1", "MIRIK", "1"]
+}
+
+test "typing goes on the sign wherever the focus is, but not from a dialog" {
+  tab = open_tab("/")
+  tab.click("How to play")
+  tab.press("a")
+  tab.click("Got it")
+  tab.press("control+r")
+  for key in ["k", "i", "m"] { tab.press(key) }
+  tab.press("enter")
+  expect logged(tab) == ["1", "KIM", "4"]
+}
+
+test "the examples in the help have the answers that their words explain" {
+  tab = open_tab("/")
+  tab.click("How to play")
+  expect tab.texts(css(".help figcaption b"))
+    == ["“2 edits.”", "“6 edits.”", "“5 edits.”", "“4 edits.”"]
+}
+
+test "every flight fits a phone, in play and at its end" {
+  set_time_limit(120s)
+  tab = open_tab("/")
+  tab.resize(360, 740)
+  for origin in ["Korima", "Tomeka", "Heviron", "Vasiro"] {
+    go_to(tab, origin)
+    hold_up(tab, "WWWWWWWWWW")
+    tab.type("Your sign", "MMMMMMMMMM")
+    expect not tab.overflows_horizontally(css("html"))
+  }
+
+  for name in ["VIRIV", "ALOS", "RAVOS"] { hold_up(tab, name) }
+  expect tab.is_visible("What they were counting") and not tab.overflows_horizontally(css("html"))
+}
+
+test "random clicking and typing never breaks the page" {
+  set_time_limit(120s)
+  open_tab("/").run_random_steps(80)
 }
