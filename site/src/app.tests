@@ -94,6 +94,7 @@ test "every flight fits a phone, in play and at its end" {
     hold_up(tab, "WWWWWWWWWW")
     tab.type("Your sign", "MMMMMMMMMM")
     expect not tab.overflows_horizontally(css("html"))
+    expect not tab.overflows_horizontally(css(".sign-log"))
   }
 
   for name in ["VIRIV", "ALOS", "RAVOS"] { hold_up(tab, name) }
@@ -103,4 +104,13 @@ test "every flight fits a phone, in play and at its end" {
 test "random clicking and typing never breaks the page" {
   set_time_limit(120s)
   open_tab("/").run_random_steps(80)
+}
+
+test "a long run of signs goes on to a second page of the log" {
+  set_time_limit(120s)
+  tab = open_tab("/")
+  for letter in "ABCDEFGHIJKLMNOPQRSTUVWXYZ".chars { hold_up(tab, "{letter}") }
+  expect logged(tab)[..3] == ["26", "Z", "5"]
+  tab.click("Next page")
+  expect logged(tab) == ["1", "A", "4"]
 }

@@ -20,13 +20,14 @@
   font: 400 1.1rem var(--font-sans);
   letter-spacing: normal;
   text-transform: none;
+  translate: 0 -0.15rem;
 }
 
 .lettering button { height: 3.25rem; padding-inline: 1.2rem; font-size: 1.05rem }
 
 .keys { display: flex; flex-wrap: wrap; gap: 0.35rem }
 .keys button { height: 2.5rem; touch-action: manipulation }
-.keys .key { width: 2.4rem; padding: 0; font: 700 1.05rem var(--letters) }
+.keys .key { width: min(2.4rem, 12.5% - 0.35rem); min-width: 0; padding: 0; font: 700 1.05rem var(--letters) }
 .keys .end { margin-inline-start: auto }
 .keys .end > :global(button) { height: 2.5rem }
 

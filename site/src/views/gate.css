@@ -25,7 +25,8 @@
 .clipboard :global(h2) { margin: 0; font-size: 1.2rem }
 
 @media (width >= 58rem) {
-  .gate { grid-template: auto 1fr / minmax(0, 7fr) minmax(0, 5fr); align-items: start }
+  .gate { grid-template: auto 1fr / minmax(0, 7fr) minmax(0, 5fr); align-items: start; row-gap: 0 }
+  .history { margin-top: 0.9rem }
   .clipboard { grid-area: 1 / 2 / span 2; align-self: stretch }
   .over { grid-template-rows: auto }
   .over .clipboard { grid-row: 1; align-content: center }
@@ -39,7 +40,7 @@
   margin-block: 0.8rem 0.9rem;
 }
 
-.briefing p { margin: 0; max-width: none }
+.briefing p { margin: 0; max-width: none; font-size: 1rem }
 .tally { flex: none; color: var(--muted-foreground) }
 .tally b { color: var(--yellow) }
 

@@ -57,7 +57,7 @@ view Airfield() {
 
 // The rope that the travelers stand behind.
 pub view Barrier() {
-  <g class="barrier">
+  <g transform="translate(-6 0)">
     <path class="rope" d="M312 290Q378 312 444 290Q510 312 576 290Q642 312 708 290"/>
     for post in 0..4 {
       <path class="post" d="M{309 + post * 132} 286h6v58h9v5h-24v-5h9z"/>

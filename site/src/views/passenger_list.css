@@ -6,6 +6,7 @@
   --gutter: 0rem;
   --cell: calc((100% - var(--gutter)) / 5);
   position: relative;
+  container-type: inline-size;
   height: calc(var(--lines) * var(--step));
 }
 
@@ -46,7 +47,7 @@ h3 :global(.portrait) { width: 1.45rem; height: 1.45rem }
   border-radius: 5px;
   justify-content: center;
   color: var(--ink);
-  font: 600 clamp(0.7rem, 3.1vw, 0.92rem) var(--letters);
+  font: 600 min(3.5cqw, 0.95rem) var(--letters);
   text-align: center;
   opacity: 1;
 }

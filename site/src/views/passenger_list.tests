@@ -22,6 +22,14 @@ test "a draft sorts the list by answer, and says what it could leave" {
   expect names_beside(tab, 7) == ["ILIKARI", "KIMAKOL", "MIRAMIR", "MOROMIR", "RILOMAK", "ROKOLIR"]
 }
 
+test "long names fit their labels at any width" {
+  tab = open_tab("/")
+  tab.resize(each(320, 940, 1280), 800)
+  tab.click("Blank")
+  wait(1s)
+  expect not tab.overflows_horizontally("MOROMIR")
+}
+
 test "each answer crosses off the names that don't fit it" {
   tab = open_tab("/")
   expect tab.texts(css(".sheet h3")) == ["Bowler hat: 15 names fit"]

@@ -15,7 +15,7 @@ pub view Driver(sign: Str, is_raised: Bool) {
         if is_raised {
           "M-27-128L-56-160L-62-216M27-128L56-160L62-216"
         } else {
-          "M-27-128L-56-100L-62-50M27-128L56-100L62-50"
+          "M-27-128L-56-100L-62-56M27-128L56-100L62-56"
         }
       }
     />

@@ -33,7 +33,7 @@ pub view Scene() {
 }
 
 fn spot_for(traveler: Int) -> Int {
-  if game.flight.travelers == 1 { 506 } else { 374 + traveler * 132 }
+  if game.flight.travelers == 1 { 504 } else { 372 + traveler * 132 }
 }
 
 view Speech(traveler: Int) {
@@ -71,7 +71,7 @@ fn latest_answer(traveler: Int) -> Int? {
 }
 
 fn caption() -> Text {
-  sign = game.round.signs.last() else return "You haven't held up a sign yet."
+  sign = game.round.signs.last() else return "No sign yet. You are being frowned at."
   replies = game.round.travelers().filter_map(traveler => {
     edits = try latest_answer(traveler)
     words = if edits == 0 { "That's me!" } else { "{edits_in_words(edits)}." }

@@ -1,4 +1,13 @@
-.sign-log { max-height: 26rem }
+.sign-log :global(:is(th, td)) { padding: 0.3rem 0.45rem; vertical-align: middle }
+.sign-log :global(:is(th, td):first-child) { width: 3.5rem }
+
+th :global(.portrait) { display: inline-block; vertical-align: middle }
+.who { margin-inline-start: 0.4rem }
+
+/* On a phone the portrait stands alone, and only screen readers get the words. */
+@media (width < 34rem) {
+  .who { position: absolute; width: 1px; overflow: hidden; clip-path: inset(50%) }
+}
 
 .answer {
   display: inline-block;

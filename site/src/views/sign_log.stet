@@ -3,38 +3,40 @@ import fields
 import extra/data_table
 import ../game
 import ./cast { look_of }
+import ./people { Portrait }
 import ./words { SignText }
 
 data Turn { number: Int, sign: Text }
 Turn is fields.Fields
 
 pub view SignLog() {
-  live turns = List.filled_by(game.round.signs.size, turn => {
-    Turn { number: turn + 1, sign: game.round.signs[turn] }
-  })
-
+  live signs = game.round.signs
+  live turns = List.filled_by(@signs.size, at => Turn { number: at + 1, sign: @signs[at] })
   live columns = [data_table.column("number", "No."), data_table.column("sign", "Sign")]
     + game.round.travelers().map(answer_column)
-  live log = data_table.table(
-    @turns,
-    turn => "{turn.number}",
-    @columns,
-    default_sort: "-number",
-    is_paged: false,
-  )
+  live log = data_table.table(@turns, turn => "{turn.number}", @columns, default_sort: "-number")
 
   <data_table.Table table={@log} label="Your signs" cards={false} class="sign-log">
+    view header(index, column) {
+      if column.field.to_int() is some(traveler) {
+        <th scope="col">
+          <Portrait look={look_of(game.flight, traveler)}/><span class="who">{column.label}</span>
+        </th>
+      } else {
+        <data_table.Header table={@log} index={index} column={column}/>
+      }
+    }
     view cell(turn, field) {
-      match field {
-        "number" => "{turn.number}"
-        "sign" => <SignText sign={turn.sign}/>
-        else => <Answer
-          turn={turn.number - 1}
-          traveler={field.to_int() else panic("not a traveler")}
-        />
+      if field.to_int() is some(traveler) {
+        <Answer turn={turn.number - 1} traveler={traveler}/>
+      } else if field == "sign" {
+        <SignText sign={turn.sign}/>
+      } else {
+        "{turn.number}"
       }
     }
   </data_table.Table>
+  if @log.page_count > 1 { <data_table.Footer table={@log}/> }
 }
 
 // A traveler's column has their number for its field.
