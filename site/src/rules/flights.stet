@@ -18,3 +18,17 @@ pub fn Flight.alphabet(self) -> List<u8> { concat([@consonants, @vowels]).sorted
 
 // One letter, repeated to the length of the longest name. The answer to it counts that letter.
 pub fn Flight.run_of(self, letter: u8) -> Text { "{Char(letter)}".repeat(@longest) }
+
+// Whether a word has the length, the letters and the rhythm of this flight's names.
+pub fn Flight.sounds_like_a_name(self, word: Str) -> Bool {
+  if not (@shortest <= word.size <= @longest) { return false }
+  for at, letter in word.bytes {
+    if not @alphabet().has(letter) { return false }
+    if at > 0 and @vowels.has(letter) == @vowels.has(word[at - 1]) { return false }
+  }
+
+  true
+}
+
+expect Flight.noon.sounds_like_a_name(each("MOKO", "ATEMO"))
+expect not Flight.noon.sounds_like_a_name(each("MOK", "MOKOMO", "KKKKK", "MOAK", "MOLO"))

@@ -56,7 +56,7 @@ view Notes(traveler: Int) {
       </div>
       <Orders facts={@facts}/>
       if game.lettered is some(sign)
-          and sign.size >= game.flight.shortest
+          and game.flight.sounds_like_a_name(sign)
           and not @clues.is_empty() {
         <Verdict guess={sign} clues={@clues}/>
       }

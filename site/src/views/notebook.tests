@@ -36,6 +36,10 @@ test "a guess is checked against the answers, without giving the name away" {
   expect tab.texts(css(".verdict")) == ["MOKA would have said 4 to OOOOO, not 3."]
   tab.type("Your sign", "NOTO")
   expect tab.texts(css(".verdict")) == ["NOTO fits every answer so far."]
+
+  // Nonsense isn't a guess, so it gets no verdict.
+  tab.type("Your sign", "KKKKK")
+  expect tab.count(css(".verdict")) == 0
 }
 
 test "each of three travelers has their own notes" {
