@@ -79,4 +79,16 @@ pub fn Round.candidates(self, traveler: Int) -> List<Text> {
 }
 
 // The candidates of each traveler who is still waiting.
-pub fn Round.crowds(self) -> List<List<Text>> { @waiting().map(traveler => @candidates(traveler)) }
+pub fn Round.crowds(self) -> List<List<Text>> {
+  claim every traveler, name in @passengers.wanted {
+    @signs.has(name) or result.has(@candidates(traveler))
+  }
+
+  claim every crowd in result {
+    any traveler, name in @passengers.wanted {
+      not @signs.has(name) and crowd == @candidates(traveler)
+    }
+  }
+
+  @waiting().map(traveler => @candidates(traveler))
+}
