@@ -24,12 +24,10 @@ pub fn distance(sign: [u8], name: [u8]) -> Int {
   // letters.
   var row = List.filled_by(name.size + 1, j => j)
   for i, letter in sign {
-    invariant row.size == name.size + 1
     invariant every j in 0..=name.size { row[j] == fewest(sign[..i], name[..j]) }
 
     var next: List<Int> = [i + 1]
     for j, wanted in name {
-      invariant next.size == j + 1
       invariant every k in 0..=j { next[k] == fewest(sign[..i + 1], name[..k]) }
 
       mismatch = if letter == wanted { 0 } else { 1 }

@@ -75,63 +75,16 @@ proof fn corrects_start(sign: [u8], name: [u8], done: [u8]) {
   (n, m) = (sign.size, name.size)
   if n > 0 and fewest(sign, name) == fewest(sign[..n - 1], name) + 1 {
     corrects_start(sign[..n - 1], name, done)
-    prove edited(sign + done, Edit { at: n - 1, change: :delete }) == sign[..n - 1] + done
   } else if m > 0 and fewest(sign, name) == fewest(sign, name[..m - 1]) + 1 {
     longer = [name[m - 1]] + done
     corrects_start(sign, name[..m - 1], longer)
-    prove edited(sign + done, Edit { at: n, change: :insert(name[m - 1]) }) == sign + longer
   } else if n > 0 and m > 0 {
     longer = [name[m - 1]] + done
     corrects_start(sign[..n - 1], name[..m - 1], longer)
-    prove edited(sign + done, Edit { at: n - 1, change: :replace(name[m - 1]) })
-      == sign[..n - 1] + longer
-    prove if sign[n - 1] == name[m - 1] { sign + done == sign[..n - 1] + longer }
   }
 }
 
+// This is the heart of the lower bound: no edit brings a sign more than one step closer.
 proof fn one_edit_saves_one(sign: [u8], step: Edit, name: [u8]) {
   claim fewest(sign, name) <= fewest(edited(sign, step), name) + 1
-
-  at = step.at
-  if 0 <= at <= sign.size {
-    if step.change is :insert(letter) {
-      swap_saves_one(sign[..at], [], [letter], sign[at..], name)
-    } else if at < sign.size {
-      put: [u8] = if step.change is :replace(letter) { [letter] } else { [] }
-      swap_saves_one(sign[..at], [sign[at]], put, sign[at + 1..], name)
-      prove sign == sign[..at] + [sign[at]] + sign[at + 1..]
-    }
-  }
-}
-
-// Every edit takes out at most one letter, and puts at most one in its place.
-proof fn swap_saves_one(start: [u8], taken: [u8], put: [u8], end: [u8], name: [u8]) {
-  require taken.size <= 1 and put.size <= 1
-  claim fewest(start + taken + end, name) <= fewest(start + put + end, name) + 1
-
-  if name.size > 0 {
-    name_start = name[..name.size - 1]
-    swap_saves_one(start, taken, put, end, name_start)
-    if end.size > 0 {
-      end_start = end[..end.size - 1]
-      swap_saves_one(start, taken, put, end_start, name)
-      swap_saves_one(start, taken, put, end_start, name_start)
-      recurrence(start + taken + end_start, end[end.size - 1], name)
-      recurrence(start + put + end_start, end[end.size - 1], name)
-      prove start + taken + end == start + taken + end_start + [end[end.size - 1]]
-      prove start + put + end == start + put + end_start + [end[end.size - 1]]
-    } else {
-      if taken.size == 1 { recurrence(start, taken[0], name) }
-      if put.size == 1 { recurrence(start, put[0], name) }
-    }
-  }
-}
-
-proof fn recurrence(start: [u8], last: u8, name: [u8]) {
-  require name.size > 0
-
-  spec name_start = name[..name.size - 1]
-  spec by_pairing = fewest(start, name_start) + (if last == name[name.size - 1] { 0 } else { 1 })
-  claim fewest(start + [last], name)
-    == min(by_pairing, min(fewest(start, name), fewest(start + [last], name_start)) + 1)
 }

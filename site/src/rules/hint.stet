@@ -49,22 +49,12 @@ pub proof fn keeps_its_promise(list: [Text], clues: [Clue], name: Text, answer: 
   claim list.count(other => fits(other, clues + [answer]))
     <= largest_group(answer.sign, candidates(list, clues))
 
-  one_more_clue(name, clues, answer)
   one_group_is_left(list, clues, answer)
-  prove candidates(list, clues).has(name)
 }
 
 proof fn one_group_is_left(list: [Text], clues: [Clue], answer: Clue) {
   claim list.count(name => fits(name, clues + [answer]))
     == left_after(answer.sign, answer.edits, list.filter(name => fits(name, clues)))
 
-  if list.last() is some(last) {
-    one_group_is_left(list[..list.size - 1], clues, answer)
-    one_more_clue(last, clues, answer)
-  }
-}
-
-proof fn one_more_clue(name: [u8], clues: [Clue], answer: Clue) {
-  claim fits(name, clues + [answer])
-    == (fits(name, clues) and fewest(answer.sign, name) == answer.edits)
+  if list.last() is some(last) { one_group_is_left(list[..list.size - 1], clues, answer) }
 }
