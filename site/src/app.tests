@@ -114,3 +114,10 @@ test "a long run of signs goes on to a second page of the log" {
   tab.click("Next page")
   expect logged(tab) == ["1", "A", "4"]
 }
+
+test "the game goes on when the browser can't save it" {
+  tab = open_tab("/")
+  tab.set_storage_full(true)
+  for sign in ["KIM", "MIRIK"] { hold_up(tab, sign) }
+  expect logged(tab) == ["2", "MIRIK", "1", "1", "KIM", "4"]
+}

@@ -35,7 +35,7 @@ test "with three travelers, every sign meets every name" {
 
 test "the result says which stars were won, and leads to the next flight" {
   tab = open_tab("/")
-  tab.click("Hint, for a star")
+  tab.click("Hint (costs a star)")
   tab.click("Close")
   for sign in ["KIM", "AROM", "MIRAK"] { hold_up(tab, sign) }
   expect tab.is_visible("You narrowed down a list of 15 with 3 signs.")

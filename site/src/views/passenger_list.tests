@@ -1,7 +1,7 @@
 // The first list is AKIMI AROM ILIKARI KIM KIMAKOL KIROM LOMOLO MIKIR MIRAK MIRAMIR MIRIK MOROMIR
 // RIKA RILOMAK ROKOLIR, and the traveler is MIRAK.
 import test_tabs { BrowserTab, css, open_tab, wait }
-import ../helpers { hold_up }
+import ../helpers { go_to, hold_up }
 
 with test_tabs
 
@@ -47,4 +47,17 @@ test "picking a name letters it, and Enter holds it up" {
   expect tab.value("Your sign") == "MIRIK" and tab.count(css(".sign-log")) == 0
   tab.press("enter")
   expect tab.texts(css(".bubble .headline")) == ["1"]
+}
+
+test "travelers who have answered alike share their names, and the forecast takes the worst" {
+  tab = open_tab("/")
+  go_to(tab, "Zuremal")
+  expect tab.texts(css(".sheet h3")) == ["All three: 30 names fit"]
+  hold_up(tab, "ZUREMALJAM")
+  expect tab.texts(css(".sheet h3"))
+    == ["Beard and Headphones: 15 names fit", "Sun hat: 3 names fit", "Crossed off"]
+
+  // Six of the fifteen have four letters, and only two of the three share a length.
+  tab.click("Blank")
+  expect tab.texts(css(".forecast b")) == ["6 names"]
 }

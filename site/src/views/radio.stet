@@ -28,7 +28,7 @@ pub view Radio() {
     }
   >
     <Icon name={icons.radio_tower}/>
-    if game.round.hints.is_empty() { "Hint, for a star" } else { "Hint" }
+    if game.round.hints.is_empty() { "Hint (costs a star)" } else { "Hint" }
   </button>
   if @is_open and game.hint is some(hint) {
     <dialog.Dialog aria-label="Hint" on.close={@is_open = false}>

@@ -6,7 +6,7 @@ with test_tabs
 test "a hint shows each offer's worst case, and letters the smallest" {
   tab = open_tab("/")
   hold_up(tab, "")
-  tab.click("Hint, for a star")
+  tab.click("Hint (costs a star)")
 
   // AKIMI, KIROM, MIKIR, MIRAK and MIRIK are left, and would answer MIRIK with 4, 3, 2, 1 and 0.
   expect tab.texts(css(".offers tbody td"))
@@ -20,7 +20,7 @@ test "a hint shows each offer's worst case, and letters the smallest" {
 
 test "a hint costs a star, even if it's closed and the page is reloaded" {
   tab = open_tab("/")
-  tab.click("Hint, for a star")
+  tab.click("Hint (costs a star)")
   tab.click("Close")
   expect tab.value("Your sign") == ""
   tab.reload()
@@ -41,4 +41,13 @@ test "hints alone meet three travelers on a sealed list" {
   }
 
   expect tab.texts(css(".bubble .headline")) == ["VIRIV", "ALOS", "RAVOS"]
+}
+
+test "sorting the offers doesn't hold up the sign behind the dialog" {
+  tab = open_tab("/")
+  tab.type("Your sign", "KIM")
+  tab.click(css("#hint"))
+  tab.click("Sign")
+  tab.press("escape")
+  expect tab.texts(css(".tally b")) == ["0 signs"] and tab.value("Your sign") == "KIM"
 }
