@@ -9,6 +9,7 @@ test "three travelers answer at once, and one who's been met stops" {
   go_to(tab, "Zuremal")
   hold_up(tab, "LUJ")
   expect tab.texts(css(".bubble .headline")) == ["2", "LUJ", "5"]
+  expect tab.count(css(".traveler.met")) == 1
   hold_up(tab, "MEZE")
   expect logged(tab) == ["2", "MEZE", "3", "", "4", "1", "LUJ", "2", "Met", "5"]
   expect tab.texts(css("figcaption")) == ["You held up MEZE. Beard: “3 edits.” Sun hat: “4 edits.”"]

@@ -51,3 +51,12 @@ test "each of three travelers has their own notes" {
   hold_up(tab, "ALOS")
   expect tab.texts(css(".notes .met")) == ["ALOS"] and tab.count(css(".tiles")) == 2
 }
+
+test "a run that may be shorter than the name counts nothing until the length is known" {
+  tab = open_tab("/")
+  go_to(tab, "Vasiro")
+  hold_up(tab, "VVVV")
+  expect tab.count(css(".tile:disabled")) == 0
+  hold_up(tab, "")
+  expect tab.texts(css(".tile:disabled small")) == ["×2", "×0", "×1"]
+}

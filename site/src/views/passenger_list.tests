@@ -19,6 +19,7 @@ test "a draft sorts the list by answer, and says what it could leave" {
   expect tab.texts(css(".forecast b")) == ["6 names"]
   wait(1s)
   expect names_beside(tab, 4) == ["AROM", "RIKA"]
+  expect tab.bounding_box("RIKA").x > tab.bounding_box("AROM").x + tab.bounding_box("AROM").width
   expect names_beside(tab, 7) == ["ILIKARI", "KIMAKOL", "MIRAMIR", "MOROMIR", "RILOMAK", "ROKOLIR"]
 }
 

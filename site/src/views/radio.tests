@@ -11,7 +11,7 @@ test "a hint shows each offer's worst case, and letters the smallest" {
   // AKIMI, KIROM, MIKIR, MIRAK and MIRIK are left, and would answer MIRIK with 4, 3, 2, 1 and 0.
   expect tab.texts(css(".offers tbody td"))
     == ["MIRIK", "1", "LMKKI", "2", "RRLK", "2", "AAAAAAA", "3"]
-  expect tab.is_visible("Dispatch says to try MIRIK")
+  expect tab.is_visible("Dispatch says to try MIRIK") and tab.texts(css(".bar.best")) == ["1"]
 
   tab.click("Letter it")
   wait(100ms)
@@ -50,4 +50,12 @@ test "sorting the offers doesn't hold up the sign behind the dialog" {
   tab.click("Sign")
   tab.press("escape")
   expect tab.texts(css(".tally b")) == ["0 signs"] and tab.value("Your sign") == "KIM"
+}
+
+test "a hint goes away when another tab holds up a sign" {
+  (first, second) = (open_tab("/"), open_tab("/"))
+  first.click(css("#hint"))
+  expect first.is_visible("Letter it")
+  hold_up(second, "KIM")
+  expect not first.is_visible("Letter it")
 }
