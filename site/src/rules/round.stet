@@ -1,5 +1,5 @@
 // One flight: who the driver has come for, and the signs that have been held up to them.
-import ./clues { Clue, candidates }
+import ./clues { Clue, candidates, fits }
 import ./distance { distance }
 import ./passengers { Passengers }
 import ./sign { Sign }
@@ -71,6 +71,9 @@ pub fn Round.clues(self, traveler: Int) -> List<Clue> {
 
 pub fn Round.candidates(self, traveler: Int) -> List<Text> {
   require 0 <= traveler < @passengers.wanted.size
+
+  spec answers = @clues(traveler)
+  claim result == @passengers.list.filter(name => fits(name, answers))
 
   // A traveler's real name is never crossed off.
   claim result.has(@passengers.wanted[traveler])
