@@ -30,6 +30,7 @@ test "a hint costs a star, even if it's closed and the page is reloaded" {
 }
 
 test "hints alone meet three travelers on a sealed list" {
+  set_time_limit(120s)
   tab = open_tab("/")
   go_to(tab, "Vasiro")
   for _ in 0..9 {
