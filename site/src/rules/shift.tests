@@ -1,4 +1,6 @@
+import codec
 import json
+import sha256 { sha256 }
 
 test "each flight has its own signs and hints" {
   var shift = Shift(1)
@@ -15,6 +17,41 @@ test "shift 1 has the travelers that it has always had" {
     == "MIRAK, RELASI, MOKO, MUJU LUJ EREMEJ, VONELO LONIVI LEROLE, VIRIV ALOS RAVOS"
 }
 
+// The lists are too long to write out, so this is a digest of all of a flight's names.
+fn fingerprint(number: ShiftNumber, flight: Flight) -> Text {
+  passengers = Shift(number).round(flight).passengers
+  names = "{passengers.list.join(" ")} / {passengers.wanted.join(" ")}"
+  codec.hex(sha256(names)[..6])
+}
+
+// A saved round's candidates and hints depend on the whole list. If a row fails, then players'
+// saves have changed, so mend the generator and not the row.
+test fingerprint {
+  1, :dawn            => "e17525069703"
+  1, :morning         => "e279db389df9"
+  1, :noon            => "8a2db8e1fccb"
+  1, :afternoon       => "5b48e04a25a7"
+  1, :dusk            => "7babdae2a887"
+  1, :midnight        => "fe6076d3b776"
+  999_999, :dawn      => "76aa010890c3"
+  999_999, :morning   => "f8f46a10cdf7"
+  999_999, :noon      => "22549c8978fb"
+  999_999, :afternoon => "b733532e874a"
+  999_999, :dusk      => "a238afbc1200"
+  999_999, :midnight  => "726275d8c722"
+}
+
 test "a shift reads back as it was saved" (shift: Shift) {
   expect json.decode<Shift>(json.encode(shift)) == shift
+}
+
+test "a shift that was saved by an earlier page still replays" {
+  shift = json.decode<Shift>(
+    `{"number":7,"log":[{"flight":"dusk","move":{"hold_up":"HELIO"}},`
+      + `{"flight":"dusk","move":"take_hint"},{"flight":"dusk","move":{"hold_up":""}},`
+      + `{"flight":"dawn","move":{"hold_up":"KIM"}}]}`
+  )
+  expect shift.number == 7 and shift.latest_flight() == :dawn
+  expect shift.round(:dusk).signs == ["HELIO", ""] and shift.round(:dusk).hints == [1]
+  expect shift.round(:dawn).signs == ["KIM"]
 }
