@@ -1,6 +1,7 @@
 // One flight: who the driver has come for, and the signs that have been held up to them.
 import ./clues { Clue, candidates, fits }
-import ./distance { distance }
+import ./distance { distance, fewest }
+import ./edits { zero_means_same }
 import ./passengers { Passengers }
 import ./sign { Sign }
 
@@ -43,9 +44,18 @@ pub fn Round.travelers(self) -> List<Int> {
 
 pub fn Round.name_of(self, traveler: Int) -> Text { @passengers.wanted[traveler] }
 
-pub fn Round.has_met(self, traveler: Int) -> Bool { @signs.has(@name_of(traveler)) }
+pub fn Round.has_met(self, traveler: Int) -> Bool {
+  require 0 <= traveler < @passengers.wanted.size
+  claim result == @signs.has(@passengers.wanted[traveler])
 
-pub fn Round.waiting(self) -> List<Int> { @travelers().filter(traveler => not @has_met(traveler)) }
+  @signs.has(@name_of(traveler))
+}
+
+pub fn Round.waiting(self) -> List<Int> {
+  claim every traveler, name in @passengers.wanted { result.has(traveler) == not @signs.has(name) }
+
+  @travelers().filter(traveler => not @has_met(traveler))
+}
 
 pub fn Round.is_over(self) -> Bool {
   claim result == every name in @passengers.wanted { @signs.has(name) }
@@ -62,9 +72,17 @@ pub fn Round.clues(self, traveler: Int) -> List<Clue> {
     clue.sign == @signs[turn] and clue.edits == distance(@signs[turn], own_name)
   }
 
-  claim result.size == @signs.size or (result.size > 0 and @signs[result.size - 1] == own_name)
+  // They answer exactly those signs that their name didn't come before.
+  claim every turn in 0..@signs.size { (turn < result.size) == not @signs[..turn].has(own_name) }
+
+  // Nobody says "That's me!" and then goes on correcting signs.
+  claim every turn, clue in result { clue.edits != 0 or turn == result.size - 1 }
 
   name = @name_of(traveler)
+  prove every sign in @signs { (fewest(sign, name) == 0) == (sign == name) } by {
+    zero_means_same(sign, name)
+  }
+
   answered = if @signs.find(name) is some(turn) { turn + 1 } else { @signs.size }
   @signs[..answered].map(sign => Clue { sign, edits: distance(sign, name) })
 }
