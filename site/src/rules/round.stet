@@ -12,10 +12,15 @@ pub type Round {
   // How many signs had been held up when each hint was taken.
   pub readonly hints: List<Int>,
 }
+  // The player is never charged twice for one sign.
+  claim @signs.all_distinct(sign => sign)
+
   // Nothing that happens in a round changes the list, or anyone's name.
   claim every method { identical(@passengers, old @passengers) }
 
 pub fn Round.new(take passengers: Passengers) -> Round {
+  claim result.passengers == passengers and result.signs.is_empty() and result.hints.is_empty()
+
   Round { passengers, signs: [], hints: [] }
 }
 
@@ -30,6 +35,8 @@ pub fn Round.hold_up(edit self, sign: Sign) {
 
 // Asking twice before the next sign is one hint.
 pub fn Round.take_hint(edit self) {
+  spec is_new = not old @is_over() and not old @hints.has(old @signs.size)
+  claim if is_new { @hints == old @hints + [@signs.size] } else { @hints == old @hints }
   claim @signs == old @signs
 
   if not @is_over() and not @has_hint() { @hints.push(@signs.size) }

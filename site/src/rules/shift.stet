@@ -19,16 +19,61 @@ pub Shift is Json
 pub Entry is Json
 pub Move is Json
 
-pub fn Shift.new(number: ShiftNumber) -> Shift { Shift { number, log: [] } }
+pub fn Shift.new(number: ShiftNumber) -> Shift {
+  claim result.number == number and result.log.is_empty()
 
-pub fn Shift.play(edit self, flight: Flight, take move: Move) { @log.push(Entry { flight, move }) }
+  Shift { number, log: [] }
+}
+
+pub fn Shift.play(edit self, flight: Flight, take move: Move) {
+  claim @log == old @log + [Entry { flight, move }]
+
+  @log.push(Entry { flight, move })
+}
+
+// The signs that count on a flight, in order: each that's new, until everyone has been met.
+spec fn counted_signs(log: [Entry], flight: Flight, wanted: [Text]) -> [Text] {
+  last = log.last() else return []
+  signs = counted_signs(log[..log.size - 1], flight, wanted)
+  if last.flight != flight or every name in wanted { signs.has(name) } { return signs }
+  if last.move is :hold_up(sign) and not signs.has(sign) { signs + [sign] } else { signs }
+}
+
+// The turns on which a hint was taken, while someone was waiting.
+spec fn counted_hints(log: [Entry], flight: Flight, wanted: [Text]) -> [Int] {
+  last = log.last() else return []
+  hints = counted_hints(log[..log.size - 1], flight, wanted)
+  signs = counted_signs(log[..log.size - 1], flight, wanted)
+  if last.flight != flight or every name in wanted { signs.has(name) } { return hints }
+  if last.move is :take_hint and not hints.has(signs.size) { hints + [signs.size] } else { hints }
+}
 
 pub fn Shift.round(self, flight: Flight) -> Round {
   // The names depend on the shift's number and the flight, and on nothing that the player does.
   claim result.passengers == Passengers(@number, flight)
 
+  claim result.signs == counted_signs(@log, flight, result.passengers.wanted)
+  claim result.hints == counted_hints(@log, flight, result.passengers.wanted)
+
+  // The player isn't charged for a sign or a hint that they didn't use on this flight.
+  claim every sign in result.signs {
+    any entry in @log {
+      entry.flight == flight and entry.move is :hold_up(held) and held == sign
+    }
+  }
+
+  claim result.hints.is_empty() or @log.has(Entry { flight, move: :take_hint })
+
+  // While anyone is waiting, none of their signs is lost.
+  claim result.is_over() or every entry in @log {
+    if entry.flight == flight and entry.move is :hold_up(sign) { result.signs.has(sign) }
+  }
+
   var round = Round(Passengers(@number, flight))
-  for entry in @log {
+  for at, entry in @log {
+    invariant round.signs == counted_signs(@log[..at], flight, round.passengers.wanted)
+    invariant round.hints == counted_hints(@log[..at], flight, round.passengers.wanted)
+
     if entry.flight != flight { continue }
     match entry.move {
       :hold_up(sign) => round.hold_up(sign)
