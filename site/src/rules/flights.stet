@@ -14,13 +14,29 @@ pub table Flight | time: Str | origin: Str | consonants: Str | vowels: Str | sho
   midnight  | "23:55" | "Vasiro"  | "LRSV"  | "AIO" | 4 | 6 | 300 | 3 | :sealed | 15
 }
 
-pub fn Flight.alphabet(self) -> List<u8> { concat([@consonants, @vowels]).sorted() }
+pub fn Flight.alphabet(self) -> List<u8> {
+  claim every letter: u8 {
+    result.has(letter) == (@consonants.has(letter) or @vowels.has(letter))
+  }
+
+  claim every letter in result { 'A' <= letter <= 'Z' }
+
+  concat([@consonants, @vowels]).sorted()
+}
 
 // One letter, repeated to the length of the longest name. The answer to it counts that letter.
 pub fn Flight.run_of(self, letter: u8) -> Text { "{Char(letter)}".repeat(@longest) }
 
-// Whether a word has the length, the letters and the rhythm of this flight's names.
+// What the page tells the player of a flight's names: their length, their letters and their rhythm.
+pub spec fn Flight.could_have(self, name: [u8]) -> Bool {
+  @shortest <= name.size <= @longest
+    and (every letter in name { @consonants.has(letter) or @vowels.has(letter) })
+    and every at in 1..name.size { @vowels.has(name[at]) != @vowels.has(name[at - 1]) }
+}
+
 pub fn Flight.sounds_like_a_name(self, word: Str) -> Bool {
+  claim result == @could_have(word)
+
   if not (@shortest <= word.size <= @longest) { return false }
   for at, letter in word.bytes {
     if not @alphabet().has(letter) { return false }

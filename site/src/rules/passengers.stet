@@ -1,15 +1,28 @@
 // Invents a flight's passenger list, and chooses who on it the driver has come for.
 import random { Rng }
 import ./flights { Flight }
+import ./sign { Sign, is_sign }
 
 pub type Passengers { pub readonly list: List<Text>, pub readonly wanted: List<Text> }
   claim every name in @wanted { @list.has(name) }
 
+  // Any name can be held up, so any flight can be finished.
+  claim every name in @list { is_sign(name) }
+
 // The same shift number always gives the same passengers.
 pub fn Passengers.new(shift: Int, flight: Flight) -> Passengers {
+  claim result.list.size == flight.listed and result.list.all_distinct(name => name)
+  claim result.wanted.size == flight.travelers and result.wanted.all_distinct(name => name)
+  claim every name in result.list { flight.could_have(name) }
+
   var rng = random.stream(shift, Int(flight))
   var invented = Set<Text>()
-  while invented.size < flight.listed { invented.add(invent_name(edit rng, flight)) }
+  while invented.size < flight.listed {
+    invariant invented.size <= flight.listed
+    invariant every name in invented { flight.could_have(name) and is_sign(name) }
+
+    invented.add(invent_name(edit rng, flight))
+  }
 
   var list = List<Text>()
   for name in invented { list.push(name) }
@@ -20,11 +33,26 @@ pub fn Passengers.new(shift: Int, flight: Flight) -> Passengers {
 // Vowels and consonants take turns, which makes a name easy to say. No consonant follows itself, or
 // names would stammer.
 fn invent_name(edit rng: Rng, flight: Flight) -> Text {
+  claim flight.could_have(result) and is_sign(result)
+
   var name = "", is_vowel = rng.below(4) == 0, last_consonant: u8? = none
-  for _ in 0..rng.between(flight.shortest, flight.longest) {
+  for size in 0..rng.between(flight.shortest, flight.longest) {
+    invariant name.size == size and is_sign(name)
+    invariant every letter in name.bytes {
+      flight.consonants.has(letter) or flight.vowels.has(letter)
+    }
+
+    invariant every at in 1..size {
+      flight.vowels.has(name[at]) != flight.vowels.has(name[at - 1])
+    }
+
+    invariant size == 0 or flight.vowels.has(name[size - 1]) != is_vowel
+
     kind = if is_vowel { flight.vowels } else { flight.consonants }
     choices = kind.bytes.filter(letter => letter != last_consonant)
     letter = choices[rng.below(choices.size)]
+    prove kind.has(letter)
+    prove 'A' <= letter <= 'Z' and flight.vowels.has(letter) == is_vowel by { cases flight }
     name.push_char(Char(letter))
     if not is_vowel { last_consonant = letter }
     is_vowel = not is_vowel
@@ -33,7 +61,9 @@ fn invent_name(edit rng: Rng, flight: Flight) -> Text {
   name
 }
 
-// Passengers that are chosen by hand. It's none if a wanted name isn't on the list.
+// Passengers that are chosen by hand. It's none if a name isn't a sign, or a wanted one isn't
+// listed.
 pub fn Passengers.chosen(take list: List<Text>, take wanted: List<Text>) -> Passengers? {
+  if list.any(name => Sign.of(name) is none) { return none }
   if wanted.all(name => list.has(name)) { Passengers { list, wanted } } else { none }
 }

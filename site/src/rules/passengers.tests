@@ -22,3 +22,7 @@ test "names keep to their lengths and letters, and vowels alternate" (shift: u16
     }
   }
 }
+
+expect Passengers.chosen(["KIM", "MARA"], ["MARA"]) is not none
+expect Passengers.chosen(["KIM", "MARA"], ["MIRA"]) is none
+expect Passengers.chosen(["Kim", "MARA"], ["MARA"]) is none

@@ -3,8 +3,17 @@ pub const longest_sign = 10
 // A sign may be blank.
 pub type Sign = Text where it.size <= longest_sign and it.bytes.all(letter => letter is 'A'..='Z')
 
+// Whether the player could letter this text.
+pub spec fn is_sign(text: [u8]) -> Bool {
+  text.size <= longest_sign and every letter in text { 'A' <= letter <= 'Z' }
+}
+
 // Reads what the player typed, in either case.
-pub fn read_sign(typed: Str) -> Sign? { Sign.of(typed.trim().upper_ascii()) }
+pub fn read_sign(typed: Str) -> Sign? {
+  claim if is_sign(typed) { result == typed }
+
+  Sign.of(typed.trim().upper_ascii())
+}
 
 expect read_sign(" Mara ") == "MARA"
 expect read_sign("") == ""
