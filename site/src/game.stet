@@ -1,6 +1,5 @@
 // The page's state, and everything that the player can do to it.
 import storage
-import ./rules/dispatch { Hint, advise }
 import ./rules/flights { Flight }
 import ./rules/shift { Move, Shift, ShiftNumber }
 import ./rules/sign { Sign, longest_sign, read_sign }
@@ -10,13 +9,7 @@ live saved = storage.slot("shift", Shift(1))
 pub live shift = @saved.value
 pub var flight: Flight = @shift.latest_flight()
 pub live round = @shift.round(@flight)
-
-// A hint lasts until the next sign is held up.
-pub live hint: Hint? = if @round.has_hint() {
-  advise(@flight, @round.crowds(), @round.signs)
-} else {
-  none
-}
+pub live hint = @round.hint(@flight)
 
 // What's being lettered. It's none until the player starts, which isn't the same as a blank sign,
 // so pressing Enter twice doesn't hold one up by accident.

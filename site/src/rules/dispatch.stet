@@ -2,7 +2,7 @@
 import random { Rng }
 import ./flights { Flight }
 import ./hint { pick, worst_case }
-import ./sign { longest_sign }
+import ./sign { is_sign, longest_sign }
 
 const names_tried = 10
 const scribbles_tried = 12
@@ -11,8 +11,25 @@ pub data Offer { sign: Text, worst_case: Int }
 
 pub type Hint { pub readonly offers: List<Offer>, pub readonly best: Text }
 
-// It's none when nobody is waiting.
-pub fn advise(flight: Flight, crowds: [List<Text>], used: [Text]) -> Hint? {
+// Every crowd has names, and each of them is a sign that hasn't been held up.
+internal spec fn are_waiting(crowds: [List<Text>], used: [Text]) -> Bool {
+  every crowd in crowds {
+    crowd.size > 0 and every name in crowd { is_sign(name) and not used.has(name) }
+  }
+}
+
+// The page can't call this, and gets its hints from Round.hint, which passes every crowd.
+internal fn advise(flight: Flight, crowds: [List<Text>], used: [Text]) -> Hint? {
+  proved require are_waiting(crowds, used)
+  claim (result is none) == crowds.is_empty()
+  claim if result is some(given) {
+    given.offers.all_distinct(offer => offer.sign)
+      and (every offer in given.offers { is_sign(offer.sign) and not used.has(offer.sign) })
+      and every crowd in crowds {
+        any offer in given.offers { crowd.has(offer.sign) }
+      }
+  }
+
   claim if result is some(given) {
     (any offer in given.offers { offer.sign == given.best }) and every offer in given.offers {
       offer.worst_case == worst_case(offer.sign, crowds)
@@ -29,24 +46,61 @@ pub fn advise(flight: Flight, crowds: [List<Text>], used: [Text]) -> Hint? {
 // A possible name for each traveler, and then some nonsense. The names come first so that they win
 // a tie, since only a name can finish the round.
 fn offered_signs(flight: Flight, crowds: [List<Text>], used: [Text]) -> List<Text> {
+  proved require are_waiting(crowds, used)
+  claim result.all_distinct(sign => sign)
+  claim every sign in result { is_sign(sign) and not used.has(sign) }
+  claim every crowd in crowds {
+    any sign in result { crowd.has(sign) }
+  }
+
   var rng = random.new(used.size), batches = List<List<Text>>()
-  for crowd in crowds { batches.push(rng.sample(crowd, names_tried)) }
+  for at, crowd in crowds {
+    invariant batches.size == at and are_samples(batches, crowds[..at])
+
+    batches.push(rng.sample(crowd, names_tried))
+  }
+
   batches.push([""])
   batches.push(flight.alphabet().map(letter => flight.run_of(letter)))
   for _ in 0..2 {
+    invariant are_samples(batches, crowds)
+    invariant every batch in batches {
+      every sign in batch { is_sign(sign) }
+    }
+
     batches.push(List.filled_by(scribbles_tried, _ => scribble(edit rng, flight.alphabet())))
   }
 
   var offered = List<Text>()
-  for batch in batches {
+  for at, batch in batches {
+    invariant offered.all_distinct(sign => sign)
+    invariant every sign in offered { is_sign(sign) and not used.has(sign) }
+    invariant every i, crowd in crowds {
+      i >= at or any sign in offered { crowd.has(sign) }
+    }
+
     fresh = batch.filter(sign => not used.has(sign) and not offered.has(sign))
+    prove if at < crowds.size {
+      crowds[at].has(batch[0]) and (fresh.has(batch[0]) or offered.has(batch[0]))
+    }
+
     if pick(fresh, crowds) is some(sign) { offered.push(sign) }
   }
 
   offered
 }
 
+// The first batches are drawn from the crowds, one from each.
+spec fn are_samples(batches: [List<Text>], crowds: [List<Text>]) -> Bool {
+  batches.size >= crowds.size and every at, crowd in crowds {
+    batches[at].size > 0 and every name in batches[at] { crowd.has(name) }
+  }
+}
+
 fn scribble(edit rng: Rng, alphabet: [u8]) -> Text {
+  proved require every letter in alphabet { 'A' <= letter <= 'Z' }
+  claim is_sign(result)
+
   var sign = ""
   for _ in 0..rng.between(3, longest_sign - 2) {
     sign.push_char(Char(alphabet[rng.below(alphabet.size)]))

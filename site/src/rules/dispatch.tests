@@ -5,7 +5,9 @@ import ./sign { Sign }
 // Plays a round by hints alone, and returns how many signs it took.
 fn follow_hints(shift: Int, flight: Flight) -> Int {
   var round = Round(Passengers(shift, flight))
-  while advise(flight, round.crowds(), round.signs) is some(given) {
+  loop {
+    round.take_hint()
+    given = round.hint(flight) else break
     expect given.offers.size >= 3
     expect Set.of(given.offers.map(offer => offer.sign)).size == given.offers.size
     expect given.offers.all(

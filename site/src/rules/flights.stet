@@ -1,5 +1,6 @@
 // The six flights of a shift. Each comes from an invented place, whose names use only a few
 // letters.
+import ./sign { is_sign }
 
 // The player can't read a sealed list, and has to spell the name out from the answers.
 pub type Access = open | sealed
@@ -25,7 +26,11 @@ pub fn Flight.alphabet(self) -> List<u8> {
 }
 
 // One letter, repeated to the length of the longest name. The answer to it counts that letter.
-pub fn Flight.run_of(self, letter: u8) -> Text { "{Char(letter)}".repeat(@longest) }
+pub fn Flight.run_of(self, letter: u8) -> Text {
+  claim if 'A' <= letter <= 'Z' { is_sign(result) }
+
+  "{Char(letter)}".repeat(@longest)
+}
 
 // What the page tells the player of a flight's names: their length, their letters and their rhythm.
 pub spec fn Flight.could_have(self, name: [u8]) -> Bool {

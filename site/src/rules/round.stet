@@ -1,9 +1,12 @@
 // One flight: who the driver has come for, and the signs that have been held up to them.
 import ./clues { Clue, candidates, fits }
+import ./dispatch { Hint, advise, are_waiting }
 import ./distance { distance, fewest }
 import ./edits { zero_means_same }
+import ./flights { Flight }
+import ./hint { largest_group, worst_case }
 import ./passengers { Passengers }
-import ./sign { Sign }
+import ./sign { Sign, is_sign }
 
 pub type Round {
   pub readonly passengers: Passengers,
@@ -103,6 +106,15 @@ pub fn Round.candidates(self, traveler: Int) -> List<Text> {
   // A traveler's real name is never crossed off.
   claim result.has(@passengers.wanted[traveler])
 
+  // A name that's been held up in vain is never suggested again.
+  claim @has_met(traveler) or every name in result { not @signs.has(name) }
+
+  prove every turn, sign in @signs { @has_met(traveler) or not fits(sign, answers) } by {
+    zero_means_same(sign, sign)
+    zero_means_same(sign, @passengers.wanted[traveler])
+    prove @has_met(traveler) or (turn < answers.size and answers[turn].edits != 0)
+  }
+
   candidates(@passengers.list, @clues(traveler))
 }
 
@@ -118,5 +130,41 @@ pub fn Round.crowds(self) -> List<List<Text>> {
     }
   }
 
+  claim result.is_empty() == @is_over()
+  claim are_waiting(result, @signs)
+
   @waiting().map(traveler => @candidates(traveler))
+}
+
+// The hint that the page shows. It lasts until the next sign is held up.
+pub fn Round.hint(self, flight: Flight) -> Hint? {
+  // There's a hint whenever one has been paid for and someone is waiting, and never a free one.
+  claim (result is not none) == (@hints.has(@signs.size) and not @is_over())
+
+  // It picks the offer with the smallest worst case, over all the travelers who are waiting.
+  claim if result is some(given) {
+    (any offer in given.offers { offer.sign == given.best }) and every offer in given.offers {
+      offer.worst_case == worst_case(offer.sign, @crowds())
+        and worst_case(given.best, @crowds()) <= offer.worst_case
+    }
+  }
+
+  // The player could hold up any of the offers, and none is there twice.
+  claim if result is some(given) {
+    given.offers.all_distinct(offer => offer.sign)
+      and every offer in given.offers { is_sign(offer.sign) and not @signs.has(offer.sign) }
+  }
+
+  // Nobody who's waiting is overlooked, either in what's offered or in how it's weighed.
+  claim if result is some(given) {
+    every traveler, name in @passengers.wanted {
+      if not @signs.has(name) {
+        crowd = @candidates(traveler)
+        (any offer in given.offers { crowd.has(offer.sign) })
+          and every offer in given.offers { largest_group(offer.sign, crowd) <= offer.worst_case }
+      }
+    }
+  }
+
+  if @has_hint() { advise(flight, @crowds(), @signs) } else { none }
 }

@@ -18,6 +18,19 @@ test "a hint shows each offer's worst case, and letters the smallest" {
   expect tab.value("Your sign") == "MIRIK" and logged(tab) == ["1", "blank", "5"]
 }
 
+test "a hint weighs all three travelers, and offers a name for each" {
+  tab = open_tab("/")
+  go_to(tab, "Zuremal")
+  hold_up(tab, "MUJA")
+  tab.click("Hint (costs a star)")
+
+  // The first is MUJU or RUJA, and the second is LUJ, MEZA or RUJAZ, so RUJA would settle both. But
+  // the third has ten names, of which five would answer RUJA alike, and only three ERULER.
+  expect tab.texts(css(".offers tbody tr"))
+    == ["ERULER 3", "MEZA 4", "LRJ 4", "JZME 4", "RUJA 5", "MMMMMMM 5", "blank 7"]
+  expect tab.is_visible("Dispatch says to try ERULER") and tab.texts(css(".bar.best")) == ["3"]
+}
+
 test "a hint costs a star, even if it's closed and the page is reloaded" {
   tab = open_tab("/")
   tab.click("Hint (costs a star)")
