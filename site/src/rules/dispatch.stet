@@ -1,7 +1,7 @@
 // The dispatcher, who gives hints. Dispatch sees the list and the answers, but not who's waiting.
 import random { Rng }
 import ./flights { Flight }
-import ./hint { pick, worst_case }
+import ./hint { is_possible, pick, worst_case }
 import ./sign { is_sign, longest_sign }
 
 const names_tried = 10
@@ -37,14 +37,19 @@ internal fn advise(flight: Flight, crowds: [List<Text>], used: [Text]) -> Hint? 
     }
   }
 
+  claim if result is some(given) and not is_possible(given.best, crowds) {
+    every offer in given.offers {
+      if is_possible(offer.sign, crowds) { worst_case(given.best, crowds) < offer.worst_case }
+    }
+  }
+
   if crowds.is_empty() { return none }
   offered = offered_signs(flight, crowds, used)
   best = try pick(offered, crowds)
   Hint { offers: offered.map(sign => Offer { sign, worst_case: worst_case(sign, crowds) }), best }
 }
 
-// A possible name for each traveler, and then some nonsense. The names come first so that they win
-// a tie, since only a name can finish the round.
+// A possible name for each traveler, and then some nonsense.
 fn offered_signs(flight: Flight, crowds: [List<Text>], used: [Text]) -> List<Text> {
   proved require are_waiting(crowds, used)
   claim result.all_distinct(sign => sign)

@@ -27,3 +27,19 @@ test "hints finish any flight, and never leave more names than they promised" {
   expect follow_hints(each(1..=4), each(Flight.dawn, :morning, :noon, :afternoon, :dusk, :midnight))
     <= 9
 }
+
+// The last scribble here happens to be a listed name, and it used to lose a tie to the one before.
+test "a tie goes to a possible name, even one that was meant as nonsense" {
+  var round = Round(Passengers(114, :noon))
+  round.hold_up("")
+  for letter in "BCDFGHIJLPQRS".chars {
+    round.hold_up(Sign.of("{letter}") else panic("a letter isn't a sign"))
+  }
+
+  round.take_hint()
+  given = try round.hint(:noon)
+  expect given.offers[2..]
+    == [Offer { sign: "ENOMMMT", worst_case: 40 }, Offer { sign: "OTENO", worst_case: 40 }]
+
+  expect round.candidates(0).has("OTENO") and given.best == "OTENO"
+}

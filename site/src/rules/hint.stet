@@ -32,7 +32,15 @@ pub fn worst_case(sign: Str, crowds: [List<Text>]) -> Int {
   crowds.map(crowd => largest_group(sign, crowd)).max() else 0
 }
 
-// The offered sign with the smallest worst case. A tie goes to the one that was offered first.
+// Whether the sign could be the name of someone who's waiting.
+pub fn is_possible(sign: Text, crowds: [List<Text>]) -> Bool {
+  claim result == any crowd in crowds { crowd.has(sign) }
+
+  crowds.any(crowd => crowd.has(sign))
+}
+
+// The offered sign with the smallest worst case. A tie goes to a possible name, since only a name
+// can finish the round, and after that to the sign that was offered first.
 pub fn pick(offered: [Text], crowds: [List<Text>]) -> Text? {
   claim (result is none) == offered.is_empty()
   claim if result is some(best) {
@@ -40,7 +48,13 @@ pub fn pick(offered: [Text], crowds: [List<Text>]) -> Text? {
       and every sign in offered { worst_case(best, crowds) <= worst_case(sign, crowds) }
   }
 
-  offered.min_by(sign => worst_case(sign, crowds))
+  claim if result is some(best) and not is_possible(best, crowds) {
+    every sign in offered {
+      if is_possible(sign, crowds) { worst_case(best, crowds) < worst_case(sign, crowds) }
+    }
+  }
+
+  offered.min_by(sign => (worst_case(sign, crowds), not is_possible(sign, crowds)))
 }
 
 // The player is never left with more names than a worst case promised, whoever the traveler is.

@@ -4,7 +4,7 @@ import ./dispatch { Hint, advise, are_waiting }
 import ./distance { distance, fewest }
 import ./edits { zero_means_same }
 import ./flights { Flight }
-import ./hint { largest_group, worst_case }
+import ./hint { is_possible, largest_group, worst_case }
 import ./passengers { Passengers }
 import ./sign { Sign, is_sign }
 
@@ -146,6 +146,13 @@ pub fn Round.hint(self, flight: Flight) -> Hint? {
     (any offer in given.offers { offer.sign == given.best }) and every offer in given.offers {
       offer.worst_case == worst_case(offer.sign, @crowds())
         and worst_case(given.best, @crowds()) <= offer.worst_case
+    }
+  }
+
+  // A tie goes to a possible name.
+  claim if result is some(given) and not is_possible(given.best, @crowds()) {
+    every offer in given.offers {
+      if is_possible(offer.sign, @crowds()) { worst_case(given.best, @crowds()) < offer.worst_case }
     }
   }
 
