@@ -66,7 +66,7 @@ pub proof fn keeps_its_promise(list: [Text], clues: [Clue], name: Text, answer: 
   one_group_is_left(list, clues, answer)
 }
 
-proof fn one_group_is_left(list: [Text], clues: [Clue], answer: Clue) {
+internal proof fn one_group_is_left(list: [Text], clues: [Clue], answer: Clue) {
   claim list.count(name => fits(name, clues + [answer]))
     == left_after(answer.sign, answer.edits, list.filter(name => fits(name, clues)))
 
