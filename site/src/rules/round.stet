@@ -3,6 +3,7 @@ import ./clues { Clue, candidates, fits }
 import ./dispatch { Hint, advise, are_waiting }
 import ./distance { distance, fewest }
 import ./edits { zero_means_same }
+import ./facts { Fact, deduce, is_true }
 import ./flights { Flight }
 import ./hint { is_possible, largest_group, worst_case }
 import ./passengers { Passengers }
@@ -116,6 +117,28 @@ pub fn Round.candidates(self, traveler: Int) -> List<Text> {
   }
 
   candidates(@passengers.list, @clues(traveler))
+}
+
+// How many candidates a traveler had just after answering the sign at this turn.
+pub fn Round.names_left(self, traveler: Int, turn: Int) -> Int {
+  require 0 <= traveler < @passengers.wanted.size and 0 <= turn < @clues(traveler).size
+  spec answers = @clues(traveler)[..turn + 1]
+  claim result == @passengers.list.count(name => fits(name, answers))
+  claim result >= 1
+
+  prove fits(@passengers.wanted[traveler], answers)
+  candidates(@passengers.list, @clues(traveler)[..turn + 1]).size
+}
+
+// What the notebook says of a traveler.
+pub fn Round.facts(self, traveler: Int, flight: Flight) -> List<Fact> {
+  require 0 <= traveler < @passengers.wanted.size
+  spec own_name = @passengers.wanted[traveler]
+  claim if flight.could_have(own_name) {
+    every fact in result { is_true(fact, own_name) }
+  }
+
+  deduce(@clues(traveler), flight.longest)
 }
 
 // The candidates of each traveler who is still waiting.

@@ -52,6 +52,9 @@ pub fn Shift.round(self, flight: Flight) -> Round {
   // The names depend on the shift's number and the flight, and on nothing that the player does.
   claim result.passengers == Passengers(@number, flight)
 
+  // The notebook relies on this.
+  claim every name in result.passengers.wanted { flight.could_have(name) }
+
   claim result.signs == counted_signs(@log, flight, result.passengers.wanted)
   claim result.hints == counted_hints(@log, flight, result.passengers.wanted)
 

@@ -1,6 +1,5 @@
 // The end of a flight: its stars, and every sign lined up against every name.
 import ../game
-import ../rules/clues { candidates }
 import ../rules/stars { Star, stars }
 import ./alignment { Alignment, Legend, tally }
 import ./cast { look_of }
@@ -86,7 +85,7 @@ view LineUp(turn: Int, sign: Str, traveler: Int) {
         none => <p>"Already met"</p>
         some(0) => <p><b>"That's me!"</b></p>
         some(edits) => <p>
-          left = candidates(game.round.passengers.list, @clues[..turn + 1]).size
+          left = game.round.names_left(traveler, turn)
           <b>{edits_in_words(edits)}</b>": {tally(sign, @name)}"
           <small>"{left.with_noun("name", "names")} left"</small>
         </p>

@@ -8,6 +8,10 @@ fn drawn(tab: BrowserTab, sign: Int, row: Str) -> Text {
   tab.texts(css(".line-ups ol > li:nth-child({sign}) .{row}")).join("")
 }
 
+fn captions(tab: BrowserTab, sign: Int, tag: Str) -> List<Text> {
+  tab.texts(css(".line-ups ol > li:nth-child({sign}) figcaption {tag}"))
+}
+
 test "the ending lines each sign up against the name" {
   tab = open_tab("/")
   for sign in ["AMIRO", "", "MIRAK"] { hold_up(tab, sign) }
@@ -31,6 +35,21 @@ test "with three travelers, every sign meets every name" {
   expect tab.count(css(".alignment")) == 9
   expect drawn(tab, 1, "bottom") == "MUJULUJEREMEJ"
   expect tab.count(css(".unanswered")) == 3
+}
+
+test "each of three travelers has their own answers and names left, until they're met" {
+  tab = open_tab("/")
+  go_to(tab, "Zuremal")
+  for sign in ["MUJA", "", "LUJ", "MUJU", "EREMEJ"] { hold_up(tab, sign) }
+  expect captions(tab, 1, "b") == ["1 edit", "2 edits", "5 edits"]
+  expect captions(tab, 1, "small") == ["2 names left", "3 names left", "10 names left"]
+
+  // MUJU and RUJA are as long as each other, but only LUJ is left of LUJ, MEZA and RUJAZ.
+  expect captions(tab, 2, "small") == ["2 names left", "1 name left", "7 names left"]
+  expect captions(tab, 3, "b") == ["2 edits", "That's me!", "5 edits"]
+  expect captions(tab, 3, "small") == ["2 names left", "4 names left"]
+  expect captions(tab, 4, "small") == ["3 names left"]
+  expect captions(tab, 5, "p") == ["Already met", "Already met", "That's me!"]
 }
 
 test "the result says which stars were won, and leads to the next flight" {

@@ -3,7 +3,7 @@ import icons { Icon }
 import ../game
 import ../rules/clues { Clue, objection }
 import ../rules/distance { distance }
-import ../rules/facts { Fact, deduce }
+import ../rules/facts { Fact }
 import ./cast { look_of }
 import ./people { Portrait }
 import ./words { sign_in_words }
@@ -34,7 +34,7 @@ pub view Notebook() {
 view Notes(traveler: Int) {
   live look = look_of(game.flight, traveler)
   live clues = game.round.clues(traveler)
-  live facts = deduce(@clues, game.flight.longest)
+  live facts = game.round.facts(traveler, game.flight)
 
   <section class="notes" aria-label={@look.label}>
     <header>

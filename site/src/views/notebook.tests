@@ -52,6 +52,34 @@ test "each of three travelers has their own notes" {
   expect tab.texts(css(".notes .met")) == ["ALOS"] and tab.count(css(".tiles")) == 2
 }
 
+test "each of three travelers has their own orders" {
+  tab = open_tab("/")
+  go_to(tab, "Vasiro")
+  for sign in ["", "VR", "RV"] { hold_up(tab, sign) }
+  expect tab.texts(css(".notes h3")) == ["Sun hat", "Beard", "Headphones"]
+  expect tab.texts(css("[aria-label='Sun hat'] .orders li")) == ["has V…R", "has R…V"]
+  expect tab.texts(css("[aria-label='Beard'] .orders li")) == ["no V…R", "no R…V"]
+  expect tab.texts(css("[aria-label='Headphones'] .orders li")) == ["no V…R", "has R…V"]
+  expect tab.texts(css(".orders .found")) == ["has V…R", "has R…V", "has R…V"]
+}
+
+test "a guess is checked against each waiting traveler's own answers" {
+  tab = open_tab("/")
+  go_to(tab, "Vasiro")
+  for sign in ["", "VR"] { hold_up(tab, sign) }
+  tab.type("Your sign", "RAVOS")
+  expect tab.texts(css(".verdict")) == [
+    "RAVOS would have said 4 to VR, not 3.",
+    "RAVOS would have said 5 to a blank sign, not 4.",
+    "RAVOS fits every answer so far.",
+  ]
+
+  hold_up(tab, "VIRIV")
+  tab.type("Your sign", "ALOS")
+  expect tab.texts(css(".verdict"))
+    == ["ALOS fits every answer so far.", "ALOS would have said 4 to a blank sign, not 5."]
+}
+
 test "a run that may be shorter than the name counts nothing until the length is known" {
   tab = open_tab("/")
   go_to(tab, "Vasiro")
