@@ -3,14 +3,15 @@ import random { Rng }
 import ./flights { Flight }
 import ./sign { Sign, is_sign }
 
-pub type Passengers { pub readonly list: List<Text>, pub readonly wanted: List<Text> }
+// Only the rules can read who's wanted. The page learns a name from Round.name_of, once it's met.
+pub type Passengers { pub readonly list: List<Text>, internal readonly wanted: List<Text> }
   claim every name in @wanted { @list.has(name) }
 
   // Any name can be held up, so any flight can be finished.
   claim every name in @list { is_sign(name) }
 
 // The same shift number always gives the same passengers.
-pub fn Passengers.new(shift: Int, flight: Flight) -> Passengers {
+internal fn Passengers.new(shift: Int, flight: Flight) -> Passengers {
   claim result.list.size == flight.listed and result.list.all_distinct(name => name)
   claim result.wanted.size == flight.travelers and result.wanted.all_distinct(name => name)
   claim every name in result.list { flight.could_have(name) }
@@ -63,7 +64,7 @@ fn invent_name(edit rng: Rng, flight: Flight) -> Text {
 
 // Passengers that are chosen by hand. It's none if a name isn't a sign, or a wanted one isn't
 // listed.
-pub fn Passengers.chosen(take list: List<Text>, take wanted: List<Text>) -> Passengers? {
+internal fn Passengers.chosen(take list: List<Text>, take wanted: List<Text>) -> Passengers? {
   if list.any(name => Sign.of(name) is none) { return none }
   if wanted.all(name => list.has(name)) { Passengers { list, wanted } } else { none }
 }

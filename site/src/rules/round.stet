@@ -22,14 +22,14 @@ pub type Round {
   // Nothing that happens in a round changes the list, or anyone's name.
   claim every method { identical(@passengers, old @passengers) }
 
-pub fn Round.new(take passengers: Passengers) -> Round {
+internal fn Round.new(take passengers: Passengers) -> Round {
   claim result.passengers == passengers and result.signs.is_empty() and result.hints.is_empty()
 
   Round { passengers, signs: [], hints: [] }
 }
 
 // A sign that's been seen already, or that comes when everyone has been met, costs nothing.
-pub fn Round.hold_up(edit self, sign: Sign) {
+internal fn Round.hold_up(edit self, sign: Sign) {
   spec is_new = not old @is_over() and not old @signs.has(sign)
   claim if is_new { @signs == old @signs + [sign] } else { @signs == old @signs }
   claim @hints == old @hints
@@ -38,7 +38,7 @@ pub fn Round.hold_up(edit self, sign: Sign) {
 }
 
 // Asking twice before the next sign is one hint.
-pub fn Round.take_hint(edit self) {
+internal fn Round.take_hint(edit self) {
   spec is_new = not old @is_over() and not old @hints.has(old @signs.size)
   claim if is_new { @hints == old @hints + [@signs.size] } else { @hints == old @hints }
   claim @signs == old @signs
@@ -53,13 +53,26 @@ pub fn Round.travelers(self) -> List<Int> {
   List.filled_by(@passengers.wanted.size, traveler => traveler)
 }
 
-pub fn Round.name_of(self, traveler: Int) -> Text { @passengers.wanted[traveler] }
+// It's none until the traveler has been met, so the page can't give a name away.
+pub fn Round.name_of(self, traveler: Int) -> Text? {
+  require 0 <= traveler < @passengers.wanted.size
+  claim (result is not none) == @signs.has(@passengers.wanted[traveler])
+  claim if result is some(name) { name == @passengers.wanted[traveler] }
+
+  if @has_met(traveler) { @passengers.wanted[traveler] } else { none }
+}
+
+pub fn Round.names_met(self) -> List<Text> {
+  claim every name in result { @passengers.wanted.has(name) and @signs.has(name) }
+  claim if @is_over() { result == @passengers.wanted }
+
+  @passengers.wanted.filter(name => @signs.has(name))
+}
 
 pub fn Round.has_met(self, traveler: Int) -> Bool {
   require 0 <= traveler < @passengers.wanted.size
-  claim result == @signs.has(@passengers.wanted[traveler])
 
-  @signs.has(@name_of(traveler))
+  @signs.has(@passengers.wanted[traveler])
 }
 
 pub fn Round.waiting(self) -> List<Int> {
@@ -89,7 +102,7 @@ pub fn Round.clues(self, traveler: Int) -> List<Clue> {
   // Nobody says "That's me!" and then goes on correcting signs.
   claim every turn, clue in result { clue.edits != 0 or turn == result.size - 1 }
 
-  name = @name_of(traveler)
+  name = @passengers.wanted[traveler]
   prove every sign in @signs { (fewest(sign, name) == 0) == (sign == name) } by {
     zero_means_same(sign, name)
   }

@@ -11,7 +11,7 @@ pub view Result() {
   live signs = game.round.signs.size.with_noun("sign", "signs")
 
   <div class="result">
-    <h2 id="result" tabindex="-1">"Welcome, {listed(game.round.passengers.wanted)}!"</h2>
+    <h2 id="result" tabindex="-1">"Welcome, {listed(game.round.names_met())}!"</h2>
     <p>"You narrowed down a list of {game.flight.listed} with {@signs}."</p>
     <ul>
       for star in Star.all {
@@ -65,7 +65,9 @@ pub view LineUps() {
             <SignText sign={sign}/>
           </h3>
           for traveler in game.round.travelers() {
-            <LineUp turn={turn} sign={sign} traveler={traveler}/>
+            if game.round.name_of(traveler) is some(name) {
+              <LineUp turn={turn} sign={sign} traveler={traveler} name={name}/>
+            }
           }
         </li>
       }
@@ -73,12 +75,11 @@ pub view LineUps() {
   </section>
 }
 
-view LineUp(turn: Int, sign: Str, traveler: Int) {
-  live name = game.round.name_of(traveler)
+view LineUp(turn: Int, sign: Str, traveler: Int, name: Str) {
   live clues = game.round.clues(traveler)
 
   <figure class.unanswered={turn >= @clues.size}>
-    <Alignment sign={sign} name={@name}/>
+    <Alignment sign={sign} name={name}/>
     <figcaption>
       <Portrait look={look_of(game.flight, traveler)}/>
       match @clues.get(turn)?.edits {
@@ -86,7 +87,7 @@ view LineUp(turn: Int, sign: Str, traveler: Int) {
         some(0) => <p><b>"That's me!"</b></p>
         some(edits) => <p>
           left = game.round.names_left(traveler, turn)
-          <b>{edits_in_words(edits)}</b>": {tally(sign, @name)}"
+          <b>{edits_in_words(edits)}</b>": {tally(sign, name)}"
           <small>"{left.with_noun("name", "names")} left"</small>
         </p>
       }

@@ -40,8 +40,8 @@ view Notes(traveler: Int) {
     <header>
       <Portrait look={@look}/>
       <h3>{@look.label}</h3>
-      if game.round.has_met(traveler) {
-        <b class="met">{game.round.name_of(traveler)}</b>
+      if game.round.name_of(traveler) is some(name) {
+        <b class="met">{name}</b>
       } else if length_in(@facts) is some(length) {
         <span class="length">"{length} letters"</span>
       } else {

@@ -29,7 +29,7 @@ Row is fields.Fields
 
 fn row_for(flight: Flight) -> Row {
   round = game.shift.round(flight)
-  names = round.passengers.wanted.map(name => if round.signs.has(name) { copy name } else { "?" })
+  names = round.travelers().map(traveler => round.name_of(traveler) else "?")
   Row {
     origin: flight.origin,
     met: names.join(", "),

@@ -37,8 +37,8 @@ fn spot_for(traveler: Int) -> Int {
 }
 
 view Speech(traveler: Int) {
-  if game.round.has_met(traveler) {
-    <Bubble headline={game.round.name_of(traveler)} aside="That's me!" class="name"/>
+  if game.round.name_of(traveler) is some(name) {
+    <Bubble headline={name} aside="That's me!" class="name"/>
   } else if @is_raised and latest_answer(traveler) is some(edits) {
     turn = game.round.signs.size
     aside = "{if edits == 1 { "edit" } else { "edits" }}, {flourish(turn + traveler * 2)}"

@@ -22,8 +22,7 @@ pub fn Sheet.new(round: Round, sign: Text?) -> Sheet {
   var sheet = Sheet { lines: 0, labels: [], places: Map() }
   for pool in pools(round) { sheet.add_pool(pool, sign) }
 
-  met = round.passengers.wanted.filter(name => round.signs.has(name))
-  sheet.add_section("Met", met, :met)
+  sheet.add_section("Met", round.names_met(), :met)
   rest = round.passengers.list.filter(name => not sheet.places.has(name))
   sheet.add_section("Crossed off", rest, :crossed_off)
   sheet
