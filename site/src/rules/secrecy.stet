@@ -1,0 +1,88 @@
+// Proves that a traveler tells only the number. None of this is built into the page.
+import ./edits { zero_means_same }
+import ./flights { Flight }
+import ./round { Round }
+import ./stars { stars }
+
+// Two rounds with the same list, signs, hints and answers. Their travelers may be different people.
+pub spec fn sound_alike(one: Round, other: Round) -> Bool {
+  one.passengers.list == other.passengers.list
+    and one.passengers.wanted.size == other.passengers.wanted.size
+    and one.signs == other.signs
+    and one.hints == other.hints
+    and every traveler in 0..one.passengers.wanted.size {
+      one.clues(traveler) == other.clues(traveler)
+    }
+}
+
+// Nothing that the page can ask about a traveler tells two such rounds apart.
+pub proof fn a_traveler_tells_only_the_number(
+  one: Round,
+  other: Round,
+  flight: Flight,
+  traveler: Int,
+) {
+  require sound_alike(one, other) and 0 <= traveler < one.passengers.wanted.size
+  claim one.has_met(traveler) == other.has_met(traveler)
+  claim one.name_of(traveler) == other.name_of(traveler)
+  claim one.candidates(traveler) == other.candidates(traveler)
+  claim one.facts(traveler, flight) == other.facts(traveler, flight)
+  claim every turn in 0..one.clues(traveler).size {
+    one.names_left(traveler, turn) == other.names_left(traveler, turn)
+  }
+
+  met_alike(one, other, traveler)
+  met_alike(other, one, traveler)
+}
+
+// Nor does anything that it can ask about the whole round, even a hint.
+pub proof fn a_round_tells_only_the_numbers(one: Round, other: Round, flight: Flight) {
+  require sound_alike(one, other)
+  claim one.travelers() == other.travelers() and one.waiting() == other.waiting()
+  claim one.is_over() == other.is_over() and one.names_met() == other.names_met()
+  claim one.crowds() == other.crowds()
+  claim one.has_hint() == other.has_hint() and one.hint(flight) == other.hint(flight)
+  claim stars(one, flight.par) == stars(other, flight.par)
+
+  prove every traveler, name in one.passengers.wanted {
+    other_name = other.passengers.wanted[traveler]
+    (name == other_name or not (one.signs.has(name) or one.signs.has(other_name)))
+      and one.candidates(traveler) == other.candidates(traveler)
+  } by {
+    a_traveler_tells_only_the_number(one, other, flight, traveler)
+  }
+
+  filter_same(
+    one.travelers(),
+    traveler => not one.has_met(traveler),
+    traveler => not other.has_met(traveler),
+  )
+  same_names_met(one.passengers.wanted, other.passengers.wanted, one.signs)
+}
+
+proof fn same_names_met(one: [Text], other: [Text], signs: [Text]) {
+  require one.size == other.size
+  require every at, name in one {
+    name == other[at] or not (signs.has(name) or signs.has(other[at]))
+  }
+
+  claim one.filter(name => signs.has(name)) == other.filter(name => signs.has(name))
+
+  if one.size > 0 {
+    same_names_met(one[..one.size - 1], other[..other.size - 1], signs)
+  }
+}
+
+// Someone who has been met answered 0, and only one name does that.
+proof fn met_alike(one: Round, other: Round, traveler: Int) {
+  require sound_alike(one, other) and 0 <= traveler < one.passengers.wanted.size
+
+  spec name = one.passengers.wanted[traveler]
+  claim if one.signs.has(name) { other.passengers.wanted[traveler] == name }
+
+  zero_means_same(name, name)
+  zero_means_same(name, other.passengers.wanted[traveler])
+  if one.signs.find(name) is some(turn) {
+    prove turn < one.clues(traveler).size and other.clues(traveler)[turn].edits == 0
+  }
+}
