@@ -1,3 +1,4 @@
+import ./flights { Flight }
 import ./passengers { Passengers }
 import ./round { Round }
 import ./sign { Sign }
@@ -9,3 +10,6 @@ pub fn small_round(wanted: List<Text>, signs: List<Sign> = []) -> Round {
   for sign in signs { round.hold_up(sign) }
   round
 }
+
+// Only the rules can read a waiting traveler's name, so a page's test asks for it here.
+pub fn travelers_of(shift: Int, flight: Flight) -> List<Text> { Passengers(shift, flight).wanted }
