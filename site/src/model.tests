@@ -1,0 +1,168 @@
+// Plays generated rounds on the page, and compares what it shows with a plain model. The rules are
+// proved, so this is for a view that asks them about the wrong traveler, flight or turn.
+import test_tabs { BrowserTab, css }
+import ./helpers { go_to, hold_up, logged, open_shift }
+import ./rules/distance { distance }
+import ./rules/flights { Flight }
+import ./rules/helpers as rule_helpers { travelers_of }
+import ./rules/shift { Shift, ShiftNumber }
+
+with test_tabs
+
+data Model { list: List<Text>, wanted: List<Text>, signs: List<Text> = [] }
+
+fn Model.waiting(self) -> List<Text> { @wanted.filter(name => not @signs.has(name)) }
+
+// The listed names that would have answered the first few signs as this one did.
+fn Model.fitting(self, name: Str, turns: Int) -> List<Text> {
+  @list.filter(other => @signs[..turns].all(sign => distance(sign, other) == distance(sign, name)))
+}
+
+fn Model.crowds(self) -> List<List<Text>> { @waiting().map(name => @fitting(name, @signs.size)) }
+
+fn Model.most_left(self, sign: Str) -> Int {
+  var tally = Map<(Int, Int), Int>()
+  for at, crowd in @crowds() {
+    for name in crowd { tally.get_or_insert((at, distance(sign, name)), 0) += 1 }
+  }
+
+  tally.values().max() else 0
+}
+
+fn expect_log(tab: BrowserTab, model: Model) {
+  var cells = List<Text>()
+  for turn, sign in reverse model.signs {
+    cells.extend(["{turn + 1}", if sign.is_empty() { "blank" } else { sign }])
+    for name in model.wanted {
+      answer = if sign == name { "Met" } else { "{distance(sign, name)}" }
+      cells.push(if model.signs[..turn].has(name) { "" } else { answer })
+    }
+  }
+
+  expect logged(tab) == cells
+}
+
+fn expect_bubbles(tab: BrowserTab, model: Model, sign: Str) {
+  expect tab.texts(css(".bubble .headline")) == model.wanted.map(name => {
+    if model.signs.has(name) { copy name } else { "{distance(sign, name)}" }
+  })
+}
+
+fn expect_list(tab: BrowserTab, model: Model) {
+  crowds = model.crowds()
+  expect tab.texts(css(".sheet .possible"))
+    == model.list.filter(name => crowds.any(crowd => crowd.has(name)))
+  expect tab.texts(css(".sheet .met")).sorted()
+    == model.wanted.filter(name => model.signs.has(name)).sorted()
+
+  draft = model.list[0]
+  tab.type("Your sign", draft)
+  expect tab.texts(css(".forecast b")) == [model.most_left(draft).with_noun("name", "names")]
+}
+
+fn expect_notes(tab: BrowserTab, model: Model) {
+  for traveler, name in model.wanted {
+    notes = ".notes:nth-of-type({traveler + 1})"
+    if model.signs.has(name) {
+      expect tab.texts(css("{notes} .met")) == [name]
+      continue
+    }
+
+    expect tab.texts(css("{notes} .length")).join("")
+      == if model.signs.has("") { "{name.size} letters" } else { "" }
+    counts = tab.texts(css("{notes} .tile:disabled small"))
+    for at, letter in tab.texts(css("{notes} .tile:disabled b")) {
+      expect counts[at] == "×{name.bytes.count(other => other == letter[0])}"
+    }
+
+    for order in tab.texts(css("{notes} .orders li")) {
+      (verb, letters) = order.cut(' ')
+      expect (verb == "has") == has_in_order(name, (letters else "").replace("…", ""))
+    }
+  }
+}
+
+fn has_in_order(name: Str, letters: Str) -> Bool {
+  var found = 0
+  for letter in name.bytes {
+    if letters.bytes.get(found) == letter { found += 1 }
+  }
+
+  found == letters.size
+}
+
+// Takes a hint, checks its table, and returns the sign that it recommends.
+fn checked_hint(tab: BrowserTab, model: Model) -> Text {
+  tab.click(css("#hint"))
+  offers = tab.texts(css(".offers tbody td:first-child")).map(sign => sign.replace("blank", ""))
+  expect tab.texts(css(".offers .bar")) == offers.map(sign => "{model.most_left(sign)}")
+  expect offers.all(sign => not model.signs.has(sign))
+  expect model.crowds().all(crowd => offers.any(sign => crowd.has(sign)))
+
+  best = tab.texts(css("dialog h2"))
+    .join("")
+    .replace("Dispatch says to try ", "")
+    .replace("a blank sign", "")
+  expect offers.has(best) and offers.all(sign => model.most_left(best) <= model.most_left(sign))
+  tab.click("Close")
+  best
+}
+
+fn expect_ending(tab: BrowserTab, model: Model) {
+  for turn, sign in model.signs {
+    row = ".line-ups ol > li:nth-child({turn + 1})"
+    expect tab.texts(css("{row} .top")).join("").replace("·", "") == sign.repeat(model.wanted.size)
+    expect tab.texts(css("{row} .bottom")).join("").replace("·", "") == model.wanted.join("")
+    expect tab.texts(css("{row} figcaption small"))
+      == model.wanted
+        .filter(name => not model.signs[..turn + 1].has(name))
+        .map(name => "{model.fitting(name, turn + 1).size.with_noun("name", "names")} left")
+  }
+}
+
+type Step = blank | run(u8) | pair(u8, u8) | listed(u8) | traveler(u8) | hint
+type Steps = List<Step> where it.size <= 5
+
+fn play_and_compare(number: ShiftNumber, chosen: Flight, steps: [Step]) {
+  tab = open_shift(number)
+  go_to(tab, chosen.origin)
+  list = Shift(number).round(chosen).passengers.list
+  var model = Model { list, wanted: travelers_of(number, chosen) }
+  letters = chosen.alphabet().map(byte => "{Char(byte)}")
+  for step in steps {
+    sign: Text = match step {
+      :blank => ""
+      :run(at) => letters[Int(at) % letters.size].repeat(chosen.longest)
+      :pair(at, next) => letters[Int(at) % letters.size] + letters[Int(next) % letters.size]
+      :listed(at) => list[Int(at) % list.size]
+      :traveler(at) => model.wanted[Int(at) % model.wanted.size]
+      :hint => checked_hint(tab, model)
+    }
+
+    if model.signs.has(sign) { continue }
+    hold_up(tab, sign)
+    model.signs.push(sign)
+    expect_bubbles(tab, model, sign)
+    if model.waiting().is_empty() { break }
+    expect_log(tab, model)
+    if chosen.access == :open { expect_list(tab, model) } else { expect_notes(tab, model) }
+  }
+
+  for name in model.waiting() {
+    hold_up(tab, name)
+    model.signs.push(name)
+  }
+
+  expect_ending(tab, model)
+}
+
+test "every flight agrees with the model, with a hint before and after someone is met" {
+  set_time_limit(120s)
+  steps: List<Step> = [:blank, :pair(0, 3), :run(2), :hint, :traveler(0), :hint]
+  play_and_compare(999_999, Flight.all[each(0..Flight.all.size)], steps)
+}
+
+test "any round agrees with the model" (number: ShiftNumber, chosen: Flight, steps: Steps) {
+  set_time_limit(120s)
+  play_and_compare(number, chosen, steps)
+}
