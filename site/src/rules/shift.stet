@@ -91,6 +91,10 @@ pub fn Shift.latest_flight(self) -> Flight { @log.last()?.flight else Flight.daw
 
 // The first flight from this one on where someone is waiting, or else the first that was skipped.
 pub fn Shift.next_flight(self, from: Flight) -> Flight? {
+  // The shift isn't called over while anyone is waiting.
+  claim (result is none) == every flight in Flight.all { @round(flight).is_over() }
+  claim if result is some(flight) { not @round(flight).is_over() }
+
   unfinished = Flight.all.filter(flight => not @round(flight).is_over())
   unfinished.min_by(flight => (Int(flight) < Int(from), Int(flight)))
 }

@@ -7,8 +7,27 @@ import ./round { Round }
 pub data Pool { travelers: List<Int>, names: List<Text> }
 
 pub fn pools(round: Round) -> List<Pool> {
+  claim every pool in result {
+    every traveler in pool.travelers {
+      round.waiting().has(traveler) and pool.names == round.candidates(traveler)
+    }
+  }
+
+  claim every traveler in round.waiting() {
+    any pool in result { pool.travelers.has(traveler) }
+  }
+
   var sharing = Map<List<Text>, List<Int>>()
-  for traveler in round.waiting() {
+  waiting = round.waiting()
+  for at, traveler in waiting {
+    invariant every names, travelers in sharing {
+      every other in travelers { waiting.has(other) and names == round.candidates(other) }
+    }
+
+    invariant every other in waiting[..at] {
+      sharing.get(round.candidates(other)) is some(travelers) and travelers.has(other)
+    }
+
     sharing.get_or_insert(round.candidates(traveler), []).push(traveler)
   }
 
