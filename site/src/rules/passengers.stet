@@ -19,7 +19,6 @@ internal fn Passengers.new(shift: Int, flight: Flight) -> Passengers {
   var rng = random.stream(shift, Int(flight))
   var invented = Set<Text>()
   while invented.size < flight.listed {
-    invariant invented.size <= flight.listed
     invariant every name in invented { flight.could_have(name) and is_sign(name) }
 
     invented.add(invent_name(edit rng, flight))
@@ -39,21 +38,13 @@ fn invent_name(edit rng: Rng, flight: Flight) -> Text {
   var name = "", is_vowel = rng.below(4) == 0, last_consonant: u8? = none
   for size in 0..rng.between(flight.shortest, flight.longest) {
     invariant name.size == size and is_sign(name)
-    invariant every letter in name.bytes {
-      flight.consonants.has(letter) or flight.vowels.has(letter)
-    }
-
-    invariant every at in 1..size {
-      flight.vowels.has(name[at]) != flight.vowels.has(name[at - 1])
-    }
-
     invariant size == 0 or flight.vowels.has(name[size - 1]) != is_vowel
 
     kind = if is_vowel { flight.vowels } else { flight.consonants }
     choices = kind.bytes.filter(letter => letter != last_consonant)
     letter = choices[rng.below(choices.size)]
     prove kind.has(letter)
-    prove 'A' <= letter <= 'Z' and flight.vowels.has(letter) == is_vowel by { cases flight }
+    prove 'A' <= letter <= 'Z' and flight.vowels.has(letter) == is_vowel
     name.push_char(Char(letter))
     if not is_vowel { last_consonant = letter }
     is_vowel = not is_vowel

@@ -125,7 +125,6 @@ pub fn Round.candidates(self, traveler: Int) -> List<Text> {
 
   prove every turn, sign in @signs { @has_met(traveler) or not fits(sign, answers) } by {
     zero_means_same(sign, sign)
-    zero_means_same(sign, @passengers.wanted[traveler])
     prove @has_met(traveler) or (turn < answers.size and answers[turn].edits != 0)
   }
 
@@ -139,7 +138,6 @@ pub fn Round.names_left(self, traveler: Int, turn: Int) -> Int {
   claim result == @passengers.list.count(name => fits(name, answers))
   claim result >= 1
 
-  prove fits(@passengers.wanted[traveler], answers)
   candidates(@passengers.list, @clues(traveler)[..turn + 1]).size
 }
 

@@ -32,6 +32,8 @@ pub proof fn a_traveler_tells_only_the_number(
   }
 
   met_alike(one, other, traveler)
+
+  // Either round may be the one in which they've been met.
   met_alike(other, one, traveler)
 }
 
@@ -81,8 +83,4 @@ proof fn met_alike(one: Round, other: Round, traveler: Int) {
   claim if one.signs.has(name) { other.passengers.wanted[traveler] == name }
 
   zero_means_same(name, name)
-  zero_means_same(name, other.passengers.wanted[traveler])
-  if one.signs.find(name) is some(turn) {
-    prove turn < one.clues(traveler).size and other.clues(traveler)[turn].edits == 0
-  }
 }

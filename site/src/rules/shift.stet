@@ -73,10 +73,7 @@ pub fn Shift.round(self, flight: Flight) -> Round {
   }
 
   var round = Round(Passengers(@number, flight))
-  for at, entry in @log {
-    invariant round.signs == counted_signs(@log[..at], flight, round.passengers.wanted)
-    invariant round.hints == counted_hints(@log[..at], flight, round.passengers.wanted)
-
+  for entry in @log {
     if entry.flight != flight { continue }
     match entry.move {
       :hold_up(sign) => round.hold_up(sign)
