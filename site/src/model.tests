@@ -58,6 +58,10 @@ fn expect_list(tab: BrowserTab, model: Model) {
   draft = model.list[0]
   tab.type("Your sign", draft)
   expect tab.texts(css(".forecast b")) == [model.most_left(draft).with_noun("name", "names")]
+  for name in model.waiting() {
+    expect tab.attribute(css(".sheet .possible", text: name), "aria-description")
+      == "would answer {distance(draft, name)}"
+  }
 }
 
 fn expect_notes(tab: BrowserTab, model: Model) {

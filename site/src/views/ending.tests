@@ -46,6 +46,8 @@ test "each of three travelers has their own answers and names left, until they'r
 
   // MUJU and RUJA are as long as each other, but only LUJ is left of LUJ, MEZA and RUJAZ.
   expect captions(tab, 2, "small") == ["2 names left", "1 name left", "7 names left"]
+  expect captions(tab, 2, "p").map(caption => caption.cut_text(" inserted").0)
+    == ["4 edits: 4", "3 edits: 3", "6 edits: 6"]
   expect captions(tab, 3, "b") == ["2 edits", "That's me!", "5 edits"]
   expect captions(tab, 3, "small") == ["2 names left", "4 names left"]
   expect captions(tab, 4, "small") == ["3 names left"]

@@ -1,6 +1,6 @@
 // In shift 1, the traveler from Tomeka is MOKO, and those from Vasiro are VIRIV, ALOS and RAVOS.
 import test_tabs { css, open_tab }
-import ../helpers { go_to, hold_up }
+import ../helpers { go_to, hold_up, open_shift }
 
 with test_tabs
 
@@ -87,4 +87,15 @@ test "a run that may be shorter than the name counts nothing until the length is
   expect tab.count(css(".tile:disabled")) == 0
   hold_up(tab, "")
   expect tab.texts(css(".tile:disabled small")) == ["×2", "×0", "×1"]
+}
+
+// The travelers are RAVO, SIVILO and AVIS. SIVILO's answer of 4 would make it one I, if no name had
+// more than five letters.
+test "a run that's one letter short of the flight's longest name counts nothing" {
+  tab = open_shift(293)
+  go_to(tab, "Vasiro")
+  hold_up(tab, "IIIII")
+  expect tab.count(css(".tile:disabled")) == 0
+  hold_up(tab, "IIIIII")
+  expect tab.texts(css(".tile:disabled small")) == ["×0", "×2", "×1"]
 }
