@@ -26,26 +26,43 @@ It's written in Stet, whose pages are experimental, and it has been tried only i
 ## The rules, and what's proved
 
 The rules are in site/src/rules, the page's state is in site/src/game.stet, and what's drawn is in
-site/src/views. The proofs are about calls that return.
+site/src/views. The proofs are about calls that return, and they stop at the edge of site/src/rules.
 
 | Rule | Proved | Where |
 |-|-|-|
-| Each answer is exact | Some list of that many single-letter edits turns the sign into the name, and no shorter list does. Each traveler answers every sign in that way until their name is held up. | distance, edits, round |
-| Names come from the list, and stay fixed | Every traveler's name is on the list. No sign or hint changes the list or a name, and a replayed round has the passengers of its shift number and flight. | passengers, round, shift |
-| Crossing off is fair | The candidates are exactly the listed names that fit all of a traveler's answers, and their real name is always one. | clues, round |
-| A hint is the best on offer | No offered sign has a smaller worst-case group, and the number beside each offer is its worst case. No answer leaves more candidates than that. | hint, dispatch |
-| The notebook is true | Each length, count and order that it deduces is true of any name that fits the answers and isn't longer than the flight allows. | facts |
-| The line-up is honest | Its top row spells the sign, its bottom row spells the name, and it marks as many edits as the answer. | lineup |
+| Each answer is exact | Some list of that many single-letter edits turns the sign into the name, and no shorter list does. Each traveler answers every sign in that way up to their own name, and none after it. | distance, edits, round |
+| Names come from the list, and stay fixed | A list has its flight's number of different names, with the promised lengths, letters and rhythm, and each can be held up. The travelers are the promised number of different people on it. No sign or hint changes the list or a name. | passengers, round |
+| A round replays as it was played | It has the passengers of its shift number and flight, and just the signs and hints that were played on that flight, in order. A repeat, or a move after everyone is met, isn't counted. | shift, round |
+| A traveler tells only the number | A round gives out a name only once it's been held up. Two rounds with the same list, signs, hints and answers agree on who's been met, the candidates, the names left, the notebook's facts, the hint and the stars. | round, secrecy |
+| Crossing off is fair | The candidates are exactly the listed names that fit all of a traveler's answers, and their real name is always one. Each waiting traveler is in a pool that has just their candidates, and each name is sorted under the answer that it would give. | clues, round, sorting |
+| A hint is the best on offer | There's a hint exactly when one has been taken since the last sign and someone is waiting. No offer has a smaller worst case, counting every waiting traveler, and a tie goes to a possible name. The number beside each offer is its worst case. | hint, dispatch, round |
+| A hint helps | The offers are different, valid signs that haven't been used, with a possible name for each waiting traveler. None leaves anyone more candidates than its number. The best one meets someone or crosses off a name, and puts none back, so following hints finishes a flight. | round, progress |
+| The notebook is true | Each length, count and order that it deduces for a traveler is true of their name. A guess is faulted exactly when it would have given a different answer. | facts, clues, round, shift |
+| The ending is honest | A line-up's top row spells the sign, its bottom row spells the name, and it marks as many edits as the answer. "Names left" counts the names that fit that traveler's answers up to that sign. | lineup, round |
+| The stars are earned | A flight has none until everyone is met, and then has each exactly when its goal was reached. A shift is over exactly when all its flights are. | stars, shift |
+
+The compiler also keeps the page from reading a waiting traveler's name, from making a round or a
+hint of its own, and from playing a move anywhere but in game.stet. Code in site/src/rules can read
+the names, so when you give the page a new question to ask there, add it to secrecy.stet. None of
+this stops a player from working the names out from the shift's number and the source.
 
 These are only tested:
 
-- That a list has the promised number of different names, with the promised lengths and letters, and
-  that a flight's travelers are different people.
-- That a hint is there whenever someone is waiting, and that following hints finishes a flight.
-- That the notebook deduces anything, and the stars.
+- That the generator finishes, and that it still gives the names it always has (shifts 1 and 999,999).
+- Which nonsense signs a hint offers, and how few hints finish a flight.
+- That the notebook deduces anything, where each name goes on the list, and the sum of a shift's stars.
 - All that the page draws, and its handlers, including that they pass the rules the right traveler
   and flight. Page tests read back the answers, the sorted list, the notebook, the hint, the line-ups
-  and the report. They also try reloads, two tabs, a damaged or full store, and a phone's width.
+  and the report, both against examples and against a plain model of generated rounds (model.tests).
+- That the page itself gives nothing away, and doesn't show a sealed list. On each flight, two shifts
+  whose travelers answer alike have to get the same words, and on two flights the same main
+  attributes (views/gate.tests). Two shifts never share an open list, so only its layout is compared
+  (views/sheet.tests).
+- Saving: reloads, two tabs, an earlier page's save, and a damaged or full store.
+- That the page fits a phone's width.
+
+These are checked as the page runs: that a typed or saved sign is valid, that a shift's number is in
+range, and that a view asks about a traveler and a turn that exist.
 
 ## Where the brief was silent
 
@@ -57,7 +74,8 @@ These are only tested:
 - A sign has up to ten letters, from A to Z. A repeated sign is refused, and costs nothing.
 - Par is fixed for each flight, so an unlucky list can put it out of reach.
 - A save holds the shift's number and the moves, and not the names. Changing the generator or the
-  table of flights would change the names in saved shifts, so a test pins those of shift 1.
+  table of flights would change the names in saved shifts, so a test pins the lists and travelers
+  of the first and last shifts.
 
 ## Stet's parts
 
