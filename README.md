@@ -41,10 +41,10 @@ site/src/views. The proofs are about calls that return, and they stop at the edg
 | The ending is honest | A line-up's top row spells the sign, its bottom row spells the name, and it marks as many edits as the answer. "Names left" counts the names that fit that traveler's answers up to that sign. | lineup, round |
 | The stars are earned | A flight has none until everyone is met, and then has each exactly when its goal was reached. A shift is over exactly when all its flights are. | stars, shift |
 
-The compiler also keeps the page from reading a waiting traveler's name, from making a round or a
-hint of its own, and from playing a move anywhere but in game.stet. Code in site/src/rules can read
-the names, so when you give the page a new question to ask there, add it to secrecy.stet. None of
-this stops a player from working the names out from the shift's number and the source.
+The compiler also keeps the page from reading a waiting traveler's name, from putting a hint together
+itself, and from playing a move anywhere but in game.stet. Code in site/src/rules can read the names,
+so when you give the page a new question to ask there, add it to secrecy.stet. This guards against
+slips. Anyone who sets out to can still work the names out from the shift's number.
 
 These are only tested:
 
