@@ -1,0 +1,32 @@
+// Two tabs share one save, and either may be behind the other.
+import test_tabs { css, open_tab }
+import ./helpers { hold_up }
+
+with test_tabs
+
+const second_shift = `{"number":2,"log":[{"flight":"dawn","move":{"hold_up":"KIM"}}]}`
+
+test "a hint that's asked for in one shift doesn't cost a star in another" {
+  tab = open_tab("/")
+  tab.store(:local, "shift", second_shift, is_heard: false)
+  tab.click("Hint (costs a star)")
+  expect tab.stored(:local, "shift") == second_shift
+  expect tab.is_visible("Shift 2 · ★ 0") and tab.count(css("dialog")) == 0
+}
+
+test "a sign that's lettered for one shift isn't spent in another, or lost" {
+  tab = open_tab("/")
+  tab.store(:local, "shift", second_shift, is_heard: false)
+  hold_up(tab, "MIRAK")
+  expect tab.stored(:local, "shift") == second_shift
+  expect tab.is_visible("Shift 2 · ★ 0") and tab.value("Your sign") == "MIRAK"
+}
+
+test "leaving one shift doesn't clear another" {
+  tab = open_tab("/")
+  tab.click("Shift 1 · ★ 0")
+  tab.store(:local, "shift", second_shift, is_heard: false)
+  tab.click("Start that shift")
+  expect tab.stored(:local, "shift") == second_shift
+  expect tab.is_visible("Shift 2 so far")
+}
