@@ -30,3 +30,16 @@ test "leaving one shift doesn't clear another" {
   expect tab.stored(:local, "shift") == second_shift
   expect tab.is_visible("Shift 2 so far")
 }
+
+// This reaches the controls by Tab and names none, as far as the passenger list or round the report.
+test "no control changes a shift other than the one that it's shown with" {
+  set_time_limit(120s)
+  tab = open_tab("/")
+  tab.type("Your sign", "MIRAK")
+  tab.focus("How to play")
+  if each(false, true) { tab.click("Shift 1 · ★ 0") }
+  for _ in 0..each(0..18) { tab.press("tab") }
+  tab.store(:local, "shift", second_shift, is_heard: false)
+  tab.press("enter")
+  expect tab.stored(:local, "shift") == second_shift
+}
