@@ -121,3 +121,17 @@ test "the game goes on when the browser can't save it" {
   for sign in ["KIM", "MIRIK"] { hold_up(tab, sign) }
   expect logged(tab) == ["2", "MIRIK", "1", "1", "KIM", "4"]
 }
+
+test "a shift that's started while the browser can't save is played, and is saved once it can be" {
+  tab = open_tab("/")
+  hold_up(tab, "MIRAK")
+  tab.set_storage_full(true)
+  tab.click("Shift 1 · ★ 3")
+  tab.click("Start that shift")
+  hold_up(tab, "A")
+  tab.set_storage_full(false)
+  hold_up(tab, "")
+  tab.reload()
+  expect tab.is_visible("Shift 2 · ★ 0")
+  expect logged(tab) == ["2", "blank", "3", "1", "A", "3"]
+}

@@ -37,7 +37,7 @@ pub fn go_to(chosen: Flight) {
 pub fn show_report(is_open: Bool) { @is_report_open = is_open }
 
 pub fn start_shift(number: ShiftNumber) {
-  @saved.set(Shift(number))
+  if not change_shift(it => it = Shift(number)) { return }
   @flight = :dawn
   @is_report_open = false
   put_sign_away()
@@ -70,16 +70,27 @@ pub fn hold_up() {
   @was_too_soon = @draft is none
   sign = @lettered else return
   if @complaint is not none { return }
-  play(:hold_up(sign))
+  if not play(:hold_up(sign)) { return }
   put_sign_away()
   if @round.is_over() { Window.focus("result") }
 }
 
 pub fn take_hint() {
-  if not @round.has_hint() { play(:take_hint) }
+  if not @round.has_hint() { _ = play(:take_hint) }
 }
 
-fn play(move: Move) {
+fn play(move: Move) -> Bool {
   current = @flight
-  @saved.change(it => it.play(current, move))
+  change_shift(it => it.play(current, move))
+}
+
+// Another tab may have started a shift that this one hasn't heard of. The player didn't mean to
+// change that one, so this then only brings the page up to date, and returns false.
+fn change_shift(make_change: pure fn(edit Shift)) -> Bool {
+  shown = @shift.number
+  @saved.change(it => {
+    if it.number != shown { return false }
+    make_change(edit it)
+    true
+  })
 }

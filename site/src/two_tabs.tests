@@ -4,7 +4,7 @@ import ./helpers { hold_up }
 
 with test_tabs
 
-const second_shift = `{"number":2,"log":[{"flight":"dawn","move":{"hold_up":"KIM"}}]}`
+const second_shift = `{"number":2,"log":[{"flight":"dawn","move":{"hold_up":"AAA"}}]}`
 
 test "a hint that's asked for in one shift doesn't cost a star in another" {
   tab = open_tab("/")
@@ -31,7 +31,7 @@ test "leaving one shift doesn't clear another" {
   expect tab.is_visible("Shift 2 so far")
 }
 
-// This reaches the controls by Tab and names none, as far as the passenger list or round the report.
+// The controls are reached by Tab and not by name, so one that's added among them is tried too.
 test "no control changes a shift other than the one that it's shown with" {
   set_time_limit(120s)
   tab = open_tab("/")
