@@ -43,3 +43,20 @@ test "no control changes a shift other than the one that it's shown with" {
   tab.press("enter")
   expect tab.stored(:local, "shift") == second_shift
 }
+
+test "a hint that another tab has put away doesn't open again by itself" {
+  (first, second) = (open_tab("/"), open_tab("/"))
+  first.click(css("#hint"))
+  hold_up(second, "KIM")
+  first.type("Your sign", "RO")
+  second.click(css("#hint"))
+  expect first.count(css("dialog")) == 0
+}
+
+test "the report doesn't offer the shift that another tab is playing as the next one" {
+  (first, second) = (open_tab("/"), open_tab("/"))
+  for tab in [first, second] { tab.click("Shift 1 · ★ 0") }
+  second.click("Start that shift")
+  hold_up(second, "AAA")
+  expect first.is_visible("Shift 2 so far") and first.value(css(".report input")) == "3"
+}
