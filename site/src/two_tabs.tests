@@ -1,5 +1,5 @@
 // Two tabs share one save, and either may be behind the other.
-import test_tabs { css, open_tab }
+import test_tabs { BrowserTab, css, open_tab }
 import ./helpers { hold_up }
 
 with test_tabs
@@ -59,4 +59,32 @@ test "the report doesn't offer the shift that another tab is playing as the next
   second.click("Start that shift")
   hold_up(second, "AAA")
   expect first.is_visible("Shift 2 so far") and first.value(css(".report input")) == "3"
+}
+
+type Step = sign | hint | next_shift
+
+const report_button = css(".masthead button:last-child")
+
+fn take_step(tab: BrowserTab, step: Step, turn: Int) {
+  match step {
+    :sign => hold_up(tab, "A".repeat(turn + 1))
+    :hint => for target in [css("#hint"), "Close"] { tab.click(target) }
+    :next_shift => for target in [report_button, "Start that shift"] { tab.click(target) }
+  }
+}
+
+test "whatever another tab does, a dialog is either as a new tab would show it or shut for good" {
+  set_time_limit(120s)
+  opener = each(css("#hint"), report_button)
+  (first, second) = (open_tab("/"), open_tab("/"))
+  first.click(opener)
+  var is_open = true
+  for turn in 0..2 {
+    take_step(second, each(Step.sign, :hint, :next_shift), turn)
+    is_open = is_open and first.count(css("dialog")) > 0
+    fresh = open_tab("/")
+    if is_open { fresh.click(opener) }
+    expect first.screen() == fresh.screen()
+    fresh.close()
+  }
 }
