@@ -10,6 +10,13 @@ import ./words { SignText, sign_in_words }
 pub view Radio() {
   var is_open = false
 
+  // Another tab can end a hint. The next one mustn't then open here unasked.
+  task close_with_hint {
+    run while @is_open and game.hint is none
+
+    @is_open = false
+  }
+
   // A closing dialog gives the focus back to the Hint button, so the sign is lettered after that.
   action accept(sign: Text) {
     skip if running

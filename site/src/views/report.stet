@@ -20,7 +20,7 @@ pub view Report() {
       " have {game.shift.total_stars()} of {most_stars} stars."
     </p>
     <Flights/>
-    <NewShift/>
+    <NewShift key={game.shift.number}/>
   </dialog.Dialog>
 }
 
