@@ -135,3 +135,15 @@ test "a shift that's started while the browser can't save is played, and is save
   expect tab.is_visible("Shift 2 · ★ 0")
   expect logged(tab) == ["2", "blank", "3", "1", "A", "3"]
 }
+
+const unreadable_notice = "Your saved shift couldn't be read, so this is a fresh one."
+
+test "the player is told when their shift can't be read, until they play on" {
+  tab = open_tab("/")
+  expect not tab.is_visible(unreadable_notice)
+  tab.store(:local, "shift", `{"number":7,"log":[{"flight":"dawn","move":"undo"}]}`)
+  tab.reload()
+  expect tab.is_visible(unreadable_notice)
+  hold_up(tab, "KIM")
+  expect not tab.is_visible(unreadable_notice)
+}
