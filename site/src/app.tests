@@ -147,3 +147,18 @@ test "the player is told when their shift can't be read, until they play on" {
   hold_up(tab, "KIM")
   expect not tab.is_visible(unreadable_notice)
 }
+
+test "a save that's cut short or has lost a character is either loaded or reported" (
+  place: u8,
+  is_cut_short: Bool,
+) {
+  set_time_limit(120s)
+  whole = `{"number":17,"log":[{"flight":"dusk","move":{"hold_up":"HELIO"}}]}`
+  at = Int(place) % whole.size
+  damaged = "{whole[..at]}{if is_cut_short { "" } else { whole[at + 1..] }}"
+  tab = open_tab("/")
+  tab.store(:local, "shift", damaged)
+  tab.reload()
+  is_loaded = logged(tab).size > 0
+  expect is_loaded != tab.is_visible(unreadable_notice)
+}
