@@ -1,6 +1,8 @@
 .masthead { display: flex; flex-wrap: wrap; align-items: center; gap: 0.5rem; margin-bottom: 0.75rem }
 h1 { flex: 1 0 auto; margin: 0 }
 
+.alert { max-width: none; margin-block: 0 0.75rem }
+
 .pictogram {
   display: grid;
   place-items: center;

@@ -19,6 +19,11 @@ view Page() {
       </button>
     </header>
     <main>
+      if game.is_save_unreadable {
+        <p class="alert warning" role="alert">
+          "Your saved shift couldn't be read, so this is a fresh one."
+        </p>
+      }
       <Board/>
       <tabs.Panel id="flights"><Gate key={game.flight}/></tabs.Panel>
     </main>

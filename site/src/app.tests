@@ -1,5 +1,5 @@
 // In shift 1, the first traveler is MIRAK.
-import test_tabs { css, open_tab, role }
+import test_tabs { css, open_blank_tab, open_tab, role }
 import ./helpers { go_to, hold_up, logged }
 
 with test_tabs
@@ -148,17 +148,13 @@ test "the player is told when their shift can't be read, until they play on" {
   expect not tab.is_visible(unreadable_notice)
 }
 
-test "a save that's cut short or has lost a character is either loaded or reported" (
-  place: u8,
-  is_cut_short: Bool,
-) {
+test "a save that's cut short or has lost a character is either loaded or reported" {
   set_time_limit(120s)
   whole = `{"number":17,"log":[{"flight":"dusk","move":{"hold_up":"HELIO"}}]}`
-  at = Int(place) % whole.size
-  damaged = "{whole[..at]}{if is_cut_short { "" } else { whole[at + 1..] }}"
-  tab = open_tab("/")
-  tab.store(:local, "shift", damaged)
-  tab.reload()
+  at = each(0..whole.size)
+  tab = open_blank_tab()
+  tab.store(:local, "shift", "{whole[..at]}{each("", whole[at + 1..])}")
+  tab.visit("/")
   is_loaded = logged(tab).size > 0
   expect is_loaded != tab.is_visible(unreadable_notice)
 }

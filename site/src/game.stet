@@ -7,6 +7,7 @@ import ./rules/sign { Sign, longest_sign, read_sign }
 live saved = storage.slot("shift", Shift(1))
 
 pub live shift = @saved.value
+pub live is_save_unreadable = @saved.is_unreadable
 pub var flight: Flight = @shift.latest_flight()
 pub live round = @shift.round(@flight)
 pub live hint = @round.hint(@flight)
