@@ -57,3 +57,11 @@ test "a bad number or a change of mind leaves the shift alone" {
   tab.click("Close")
   expect logged(tab) == ["1", "KIM", "4"]
 }
+
+test "the report says why a number that's too large is refused" {
+  tab = open_tab("/")
+  tab.click("Shift 1 · ★ 0")
+  tab.type(css(".report input"), "1000000")
+  tab.press("enter")
+  expect tab.is_visible("Choose a number from 1 to 999,999.")
+}
