@@ -158,3 +158,15 @@ test "a save that's cut short or has lost a character is either loaded or report
   is_loaded = logged(tab).size > 0
   expect is_loaded != tab.is_visible(unreadable_notice)
 }
+
+test "whatever is typed in a field, the page either takes it or says why not" {
+  set_time_limit(120s)
+  typed = each("", " ", "0", "7", "-7", "1.5", "999999", "999,999", "1000000", "kim", "k m", "Zoë")
+  tab = open_tab("/")
+  if each(false, true) { tab.click("Shift 1 · ★ 0") }
+  field = if tab.count(css("dialog")) > 0 { css("dialog input") } else { "Your sign" }
+  tab.type(field, typed)
+  tab.press("enter")
+  is_taken = tab.stored(:local, "shift") is not none
+  expect is_taken != tab.texts(role(:alert)).any(reason => not reason.is_empty())
+}
