@@ -1,8 +1,10 @@
 // What a player can see on a small screen. These need layout, so they run in Chromium.
-import test_tabs { css, open_tab }
+import test_tabs { BoundingBox, css, open_tab }
 import ./helpers { go_to }
 
 with test_tabs
+
+const dialog_openers: List<Text> = ["How to play", "Shift 1 · ★ 0", "Hint (costs a star)"]
 
 test "on a phone, the help opens at its start" {
   tab = open_tab("/")
@@ -17,4 +19,25 @@ test "on a phone that's on its side, a hint opens at its advice" {
   go_to(tab, "Zuremal")
   tab.click(css("#hint"))
   expect tab.bounding_box(css("dialog h2")).y > tab.bounding_box(css("dialog")).y
+}
+
+fn is_level_with(inner: BoundingBox, outer: BoundingBox) -> Bool {
+  outer.y <= inner.y and inner.y + inner.height <= outer.y + outer.height
+}
+
+test "on any screen, each dialog opens with its title and the focus in sight" {
+  set_time_limit(120s)
+  (width, height) = each((320, 480), (360, 640), (568, 280), (740, 360), (1280, 600))
+  tab = open_tab("/")
+  tab.resize(width, height)
+  go_to(tab, "Zuremal")
+  for opener in dialog_openers {
+    tab.click(opener)
+    frame = tab.bounding_box(css("dialog"))
+    for part in ["dialog h2", "dialog :focus"] {
+      expect is_level_with(tab.bounding_box(css(part)), frame)
+    }
+
+    tab.press("escape")
+  }
 }
