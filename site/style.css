@@ -34,4 +34,7 @@ html, body { background: var(--hall) }
 
 button.primary { background: var(--yellow); color: var(--ink); font-weight: 700 }
 
+/* A dialog's title takes the focus, so that a long one opens at its top. */
+dialog h2 { outline: none }
+
 .lettered { font-family: var(--letters); letter-spacing: 0.12em }

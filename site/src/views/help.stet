@@ -5,7 +5,7 @@ import ./words { edits_in_words }
 
 pub view Help(on.close) {
   <dialog.Dialog aria-label="How to play" class="help" on.close={on.close()}>
-    <h2>"How to play"</h2>
+    <h2 tabindex="-1" autofocus>"How to play"</h2>
     <p>
       "Hold up any sign you like. A traveler says only the smallest number of single-letter edits "
       "that would turn it into their name, and joins you when that's none at all."

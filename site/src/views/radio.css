@@ -13,4 +13,13 @@
 .bar.best { color: var(--yellow); font-weight: 700 }
 .bar:not(.best) { color: #a9b2c6 }
 
-footer { display: flex; justify-content: end; gap: 0.5rem }
+/* The focus starts here. If this were out of sight, the advice would be scrolled away to show it. */
+footer {
+  position: sticky;
+  bottom: 0;
+  display: flex;
+  justify-content: end;
+  gap: 0.5rem;
+  background: var(--panel);
+  box-shadow: 0 0.5rem 0 1rem var(--panel);
+}

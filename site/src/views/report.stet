@@ -12,7 +12,7 @@ pub view Report() {
   live is_done = game.shift.next_flight(:dawn) is none
 
   <dialog.Dialog aria-label="Shift report" class="report" on.close={game.show_report(false)}>
-    <h2>
+    <h2 tabindex="-1" autofocus>
       "Shift {game.shift.number}" if @is_done { " is over" } else { " so far" }
     </h2>
     <p>
@@ -69,7 +69,7 @@ view NewShift() {
     </label>
     if @number is none { <p class="danger" role="alert">"Choose a number from 1 to 999,999."</p> }
     <footer>
-      <button type="button" autofocus on.click={game.show_report(false)}>"Close"</button>
+      <button type="button" on.click={game.show_report(false)}>"Close"</button>
       <button class="primary" disabled={@number is none}>"Start that shift"</button>
     </footer>
   </form>
