@@ -1,6 +1,6 @@
 // What a player can see on a small screen. These need layout, so they run in Chromium.
 import test_tabs { BoundingBox, css, open_tab }
-import ./helpers { go_to }
+import ./helpers { go_to, hold_up }
 
 with test_tabs
 
@@ -40,4 +40,23 @@ test "on any screen, each dialog opens with its title and the focus in sight" {
 
     tab.press("escape")
   }
+}
+
+test "on a narrow phone, the report shows all three of a flight's stars" {
+  tab = open_tab("/")
+  tab.resize(320, 640)
+  hold_up(tab, "MIRAK")
+  tab.click("Shift 1 · ★ 3")
+  frame = tab.bounding_box(css("dialog"))
+  stars = tab.bounding_boxes(css("dialog .won"))
+  expect stars.count(star => star.x + star.width <= frame.x + frame.width) == 3
+}
+
+test "on a narrow phone, a heading for two travelers stays on the clipboard" {
+  tab = open_tab("/")
+  tab.resize(320, 640)
+  go_to(tab, "Zuremal")
+  hold_up(tab, "ZUREMALJAM")
+  expect tab.is_visible("Beard and Headphones: 15 names fit")
+  expect not tab.overflows_horizontally(css(".clipboard"))
 }
