@@ -1,5 +1,5 @@
 // What a player can see on a small screen. These need layout, so they run in Chromium.
-import test_tabs { BoundingBox, css, open_tab }
+import test_tabs { BoundingBox, BrowserTab, css, open_tab, wait }
 import ./helpers { go_to, hold_up }
 
 with test_tabs
@@ -59,4 +59,40 @@ test "on a narrow phone, a heading for two travelers stays on the clipboard" {
   hold_up(tab, "ZUREMALJAM")
   expect tab.is_visible("Beard and Headphones: 15 names fit")
   expect not tab.overflows_horizontally(css(".clipboard"))
+}
+
+// The page and each part of it that has an edge, or that would scroll sideways.
+const panels: List<Text> = [
+  "html", "[role=tab]", ".scene", ".desk", ".clipboard", ".sheet", ".notes", ".sign-log",
+  ".line-ups li", "dialog", "dialog > *",
+]
+
+fn overfull_panels(tab: BrowserTab) -> List<Text> {
+  wait(1s)
+  panels.filter(panel => tab.count(css(panel)) > 0 and tab.overflows_horizontally(css(panel)))
+}
+
+test "at any width, nothing spills out of a panel, in play, in a dialog or at the end" {
+  set_time_limit(120s)
+  tab = open_tab("/")
+  tab.resize(each(320, 360, 545, 930), 640)
+  (origin, names) = each(("Zuremal", "MUJU LUJ EREMEJ"), ("Vasiro", "VIRIV ALOS RAVOS"))
+  go_to(tab, origin)
+
+  // These are as long as a sign can be, and leave two travelers under one heading.
+  for sign in ["ZUREMALJAM", "WWWWWWWWWW"] { hold_up(tab, sign) }
+  expect overfull_panels(tab) == []
+  for opener in dialog_openers {
+    tab.click(opener)
+    expect overfull_panels(tab) == []
+    tab.press("escape")
+  }
+
+  for name in names.words() {
+    hold_up(tab, name)
+    expect overfull_panels(tab) == []
+  }
+
+  tab.click(css(".masthead button:last-child"))
+  expect overfull_panels(tab) == []
 }
