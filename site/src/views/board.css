@@ -59,6 +59,8 @@
 
 @media (width < 34rem) {
   .time { display: none }
+  .board :global([role=tab]) { padding-inline: 0.35rem }
+  .state { gap: 0.2rem; font-size: 0.7rem }
 }
 
 @media (width >= 66rem) {

@@ -19,7 +19,7 @@ h3 {
   height: var(--step);
   margin: 0;
   font-size: 0.85rem;
-  white-space: nowrap;
+  line-height: 1.05;
 }
 
 h3 :global(.portrait) { width: 1.45rem; height: 1.45rem }

@@ -23,3 +23,7 @@ footer {
   background: var(--panel);
   box-shadow: 0 0.5rem 0 1rem var(--panel);
 }
+
+@media (width < 34rem) {
+  .bar::after { width: 4.5rem }
+}

@@ -7,6 +7,7 @@ th :global(.portrait) { display: inline-block; vertical-align: middle }
 /* On a phone the portrait stands alone, and only screen readers get the words. */
 @media (width < 34rem) {
   .who { position: absolute; width: 1px; overflow: hidden; clip-path: inset(50%) }
+  .sign-log :global(:is(th, td)) { padding-inline: 0.25rem }
 }
 
 .answer {
