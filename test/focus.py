@@ -6,8 +6,8 @@ import subprocess
 import sys
 import zlib
 
-# The board is the third stop.
-STOPS = [3]
+# Every stop on the first screen, as far as the first names on the passenger list.
+STOPS = range(1, 19)
 
 # A ring that's one pixel wide, round the smallest button, has more pixels than this.
 FEWEST_PIXELS = 100
