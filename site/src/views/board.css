@@ -39,6 +39,9 @@
   --yellow-star: var(--ink);
 }
 
+/* The focus is always on the selected tab, where the look's yellow ring wouldn't show. */
+.board :global([role=tab]:focus-visible) { outline: 2px solid var(--ink); outline-offset: -4px }
+
 .time { font-weight: 400 }
 
 .state {
