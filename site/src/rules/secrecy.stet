@@ -2,6 +2,7 @@
 import ./edits { zero_means_same }
 import ./flights { Flight }
 import ./round { Round }
+import ./sorting { pools }
 import ./stars { stars }
 
 // Two rounds with the same list, signs, hints and answers. Their travelers may be different people.
@@ -42,7 +43,7 @@ pub proof fn a_round_tells_only_the_numbers(one: Round, other: Round, flight: Fl
   require sound_alike(one, other)
   claim one.travelers() == other.travelers() and one.waiting() == other.waiting()
   claim one.is_over() == other.is_over() and one.names_met() == other.names_met()
-  claim one.crowds() == other.crowds()
+  claim one.crowds() == other.crowds() and pools(one) == pools(other)
   claim one.has_hint() == other.has_hint() and one.hint(flight) == other.hint(flight)
   claim stars(one, flight.par) == stars(other, flight.par)
 

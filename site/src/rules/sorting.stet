@@ -17,18 +17,35 @@ pub fn pools(round: Round) -> List<Pool> {
     any pool in result { pool.travelers.has(traveler) }
   }
 
+  pool_together(round.waiting(), round.crowds())
+}
+
+// This isn't given the round, so not even the order of the pools can depend on anyone's name.
+fn pool_together(waiting: [Int], crowds: [List<Text>]) -> List<Pool> {
+  proved require crowds.size == waiting.size
+  claim every pool in result {
+    every traveler in pool.travelers {
+      any at, other in waiting { other == traveler and pool.names == crowds[at] }
+    }
+  }
+
+  claim every traveler in waiting {
+    any pool in result { pool.travelers.has(traveler) }
+  }
+
   var sharing = Map<List<Text>, List<Int>>()
-  waiting = round.waiting()
   for at, traveler in waiting {
     invariant every names, travelers in sharing {
-      every other in travelers { waiting.has(other) and names == round.candidates(other) }
+      every member in travelers {
+        any i, other in waiting { other == member and names == crowds[i] }
+      }
     }
 
-    invariant every other in waiting[..at] {
-      sharing.get(round.candidates(other)) is some(travelers) and travelers.has(other)
+    invariant every i in 0..at {
+      sharing.get(crowds[i]) is some(travelers) and travelers.has(waiting[i])
     }
 
-    sharing.get_or_insert(round.candidates(traveler), []).push(traveler)
+    sharing.get_or_insert(crowds[at], []).push(traveler)
   }
 
   sharing.map((names, travelers) => Pool { travelers, names })
@@ -45,6 +62,10 @@ pub fn groups(sign: Str, names: [Text]) -> List<Group> {
   claim every name in names {
     any group in result { group.edits == fewest(sign, name) }
   }
+
+  // No answer is shown twice, or with no names beside it.
+  claim result.all_distinct(group => group.edits)
+  claim every group in result { not group.names.is_empty() }
 
   var found = List<Group>()
   for edits in Set.of(names.map(name => distance(sign, name)).sorted()) {
