@@ -92,10 +92,27 @@ pub fn Shift.next_flight(self, from: Flight) -> Flight? {
   claim (result is none) == every flight in Flight.all { @round(flight).is_over() }
   claim if result is some(flight) { not @round(flight).is_over() }
 
+  // It passes over only finished flights, so the choice says nothing of anyone's name.
+  claim if result is some(next) {
+    every flight in Flight.all {
+      (at, start, end) = (Int(flight), Int(from), Int(next))
+      is_passed = if start <= end { start <= at < end } else { start <= at or at < end }
+      not is_passed or @round(flight).is_over()
+    }
+  }
+
   unfinished = Flight.all.filter(flight => not @round(flight).is_over())
   unfinished.min_by(flight => (Int(flight) < Int(from), Int(flight)))
 }
 
-pub fn Shift.stars_for(self, flight: Flight) -> Int { stars(@round(flight), flight.par).size }
+pub fn Shift.stars_for(self, flight: Flight) -> Int {
+  // A flight is scored on its own signs and hints, against its own par.
+  spec played = @round(flight)
+  spec for_par = if played.signs.size <= flight.par { 1 } else { 0 }
+  spec for_no_hints = if played.hints.is_empty() { 1 } else { 0 }
+  claim result == if played.is_over() { 1 + for_par + for_no_hints } else { 0 }
+
+  stars(@round(flight), flight.par).size
+}
 
 pub fn Shift.total_stars(self) -> Int { Flight.all.sum(flight => @stars_for(flight)) }

@@ -12,6 +12,13 @@ pub spec fn is_sign(text: [u8]) -> Bool {
 pub fn read_sign(typed: Str) -> Sign? {
   claim if is_sign(typed) { result == typed }
 
+  // Small letters are held up as the same capitals, with none dropped or changed.
+  claim if typed.size <= longest_sign and typed.bytes.all(key => key is 'a'..='z' | 'A'..='Z') {
+    result is some(sign)
+      and sign.size == typed.size
+      and every at, key in typed.bytes { sign[at] == key or sign[at] == key - ('a' - 'A') }
+  }
+
   Sign.of(typed.trim().upper_ascii())
 }
 

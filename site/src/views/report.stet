@@ -67,7 +67,9 @@ view NewShift() {
         "A friend who plays the same number gets the same passengers. Starting a shift clears this one."
       </small>
     </label>
-    if @number is none { <p class="danger" role="alert">"Choose a number from 1 to 999,999."</p> }
+    if @number is none {
+      <p class="danger" role="alert">"Choose a number from 1 to 999,999."</p>
+    }
     <footer>
       <button type="button" on.click={game.show_report(false)}>"Close"</button>
       <button class="primary" disabled={@number is none}>"Start that shift"</button>
