@@ -20,8 +20,25 @@ It's written in Stet, whose pages are experimental, and it has been tried only i
 
     stet run --watch    # serves it at http://127.0.0.1:8080, and needs Node 22.15 or later
     stet test           # runs the tests, some of them in Chromium
+    stet test --scripts # also runs test/focus.py, which needs Python 3
     stet prove          # proves the claims
     stet release        # writes the site to site/dist
+
+## Questions for the owner
+
+The figures are from shifts 1 to 200.
+
+- **Should a hint weigh every name that still fits?** It picks the best of a shortlist, which tries
+  ten names for each traveler. So a name that the player can click on the list beats about one hint
+  in five on Selvadi, and one in eleven on Heviron. Trying them all would end that, and would change
+  the hint in some saved rounds.
+- **Should Zuremal's par be 6?** At 5, following every hint misses it in 37% of shifts, and a program
+  that tries 1,500 signs a turn misses it in about 10%. At 6, hints kept to it in all 200. Hints also
+  miss Heviron's par in 19% of shifts, and no other flight's in more than 2%.
+- **Should starting a shift ask first, or keep the old one?** One press clears the shift for good,
+  even if the number is the current one. A line of small print is the only warning.
+- **May a hint show names from a sealed list?** It offers a possible name for each waiting traveler.
+  It could offer only nonsense there, but then hints alone wouldn't finish the flight.
 
 ## The rules, and what's proved
 
@@ -32,14 +49,15 @@ site/src/views. The proofs are about calls that return, and they stop at the edg
 |-|-|-|
 | Each answer is exact | Some list of that many single-letter edits turns the sign into the name, and no shorter list does. Each traveler answers every sign in that way up to their own name, and none after it. | distance, edits, round |
 | Names come from the list, and stay fixed | A list has its flight's number of different names, with the promised lengths, letters and rhythm, and each can be held up. The travelers are the promised number of different people on it. No sign or hint changes the list or a name. | passengers, round |
+| A sign is read as it was typed | Up to ten letters from A to Z, in either case, are read as just those capitals. | sign |
 | A round replays as it was played | It has the passengers of its shift number and flight, and just the signs and hints that were played on that flight, in order. A repeat, or a move after everyone is met, isn't counted. | shift, round |
-| A traveler tells only the number | A round gives out a name only once it's been held up. Two rounds with the same list, signs, hints and answers agree on who's been met, the candidates, the names left, the notebook's facts, the hint and the stars. | round, secrecy |
-| Crossing off is fair | The candidates are exactly the listed names that fit all of a traveler's answers, and their real name is always one. Each waiting traveler is in a pool that has just their candidates, and each name is sorted under the answer that it would give. | clues, round, sorting |
+| A traveler tells only the number | A round gives out a name only once it's been held up. Two rounds with the same list, signs, hints and answers agree on who's been met, the candidates, the list's pools, the names left, the notebook's facts, the hint and the stars. | round, secrecy |
+| Crossing off is fair | The candidates are exactly the listed names that fit all of a traveler's answers, and their real name is always one. Each waiting traveler is in a pool that has just their candidates, and each name is sorted under the answer that it would give, which has just one group. | clues, round, sorting |
 | A hint is the best on offer | There's a hint exactly when one has been taken since the last sign and someone is waiting. No offer has a smaller worst case, counting every waiting traveler, and a tie goes to a possible name. The number beside each offer is its worst case. | hint, dispatch, round |
 | A hint helps | The offers are different, valid signs that haven't been used, with a possible name for each waiting traveler. None leaves anyone more candidates than its number. The best one meets someone or crosses off a name, and puts none back, so following hints finishes a flight. | round, progress |
 | The notebook is true | Each length, count and order that it deduces for a traveler is true of their name. A guess is faulted exactly when it would have given a different answer. | facts, clues, round, shift |
 | The ending is honest | A line-up's top row spells the sign, its bottom row spells the name, and it marks as many edits as the answer. "Names left" counts the names that fit that traveler's answers up to that sign. | lineup, round |
-| The stars are earned | A flight has none until everyone is met, and then has each exactly when its goal was reached. A shift is over exactly when all its flights are. | stars, shift |
+| The stars are earned | A flight has none until everyone is met, and then has each exactly when its goal was reached. Its count of stars uses its own par. A shift is over exactly when all its flights are, and the next flight passes over only finished ones. | stars, shift |
 
 The compiler also keeps the page from reading a waiting traveler's name, from putting a hint together
 itself, and from playing a move anywhere but in game.stet. Code in site/src/rules can read the names,
@@ -48,7 +66,8 @@ slips. Anyone who sets out to can still work the names out from the shift's numb
 
 These are only tested:
 
-- That the generator finishes, and that it still gives the names it always has (shifts 1 and 999,999).
+- That the generator finishes, which the proofs about a shift assume, and that it still gives the
+  names it always has (shifts 1 and 999,999).
 - Which nonsense signs a hint offers, and how few hints finish a flight.
 - That the notebook deduces anything, where each name goes on the list, and the sum of a shift's stars.
 - All that the page draws, and its handlers, including that they pass the rules the right traveler
@@ -58,8 +77,10 @@ These are only tested:
   whose travelers answer alike have to get the same words, and on two flights the same main
   attributes (views/gate.tests). Two shifts never share an open list, so only its layout is compared
   (views/sheet.tests).
-- Saving: reloads, two tabs, an earlier page's save, and a damaged or full store.
-- That the page fits a phone's width.
+- Saving: reloads, an earlier page's save, a damaged or full store, and two tabs, one of which may be
+  behind the other (two_tabs.tests).
+- That the page and its dialogs fit a screen from 320 pixels wide (screens.tests), and that the focus
+  can be seen on the first screen (test/focus.py).
 
 These are checked as the page runs: that a typed or saved sign is valid, that a shift's number is in
 range, and that a view asks about a traveler and a turn that exist.
@@ -73,6 +94,10 @@ range, and that a view asks about a traveler and a turn that exist.
   them. A tie goes to a possible name.
 - A sign has up to ten letters, from A to Z. A repeated sign is refused, and costs nothing.
 - Par is fixed for each flight, so an unlucky list can put it out of reach.
+- Tabs share one shift. If another tab has started a new one and this tab hasn't heard, its next sign,
+  hint or new shift isn't played, and it shows the new shift instead.
+- A save that can't be read is replaced by shift 1, with a notice. Its text stays in the browser, under
+  "shift.unread". A sign that hasn't been held up isn't saved, and doesn't follow you to another flight.
 - A save holds the shift's number and the moves, and not the names. Changing the generator or the
   table of flights would change the names in saved shifts, so a test pins the lists and travelers
   of the first and last shifts.
