@@ -24,21 +24,26 @@ It's written in Stet, whose pages are experimental, and it has been tried only i
     stet prove          # proves the claims
     stet release        # writes the site to site/dist
 
-## Questions for the owner
+## The owner's rules
 
-The figures are from shifts 1 to 200.
+These must always hold:
 
-- **Should a hint weigh every name that still fits?** It picks the best of a shortlist, which tries
-  ten names for each traveler. So a name that the player can click on the list beats about one hint
-  in five on Selvadi, and one in eleven on Heviron. Trying them all would end that, and would change
-  the hint in some saved rounds.
-- **Should Zuremal's par be 6?** At 5, following every hint misses it in 37% of shifts, and a program
-  that tries 1,500 signs a turn misses it in about 10%. At 6, hints kept to it in all 200. Hints also
-  miss Heviron's par in 19% of shifts, and no other flight's in more than 2%.
-- **Should starting a shift ask first, or keep the old one?** One press clears the shift for good,
-  even if the number is the current one. A line of small print is the only warning.
-- **May a hint show names from a sealed list?** It offers a possible name for each waiting traveler.
-  It could offer only nonsense there, but then hints alone wouldn't finish the flight.
+- A shift in progress is never cleared unless the player has said yes to losing it, whichever tab
+  they played it in.
+- No name that still fits a waiting traveler has a smaller worst case than the hint's sign.
+- The passenger list shows nothing about a traveler's name that their answers haven't told.
+
+The owner has also decided these:
+
+- **Starting a shift asks first** if the current one is in progress, even when the number is the same.
+  A shift is in progress when a sign has been held up or a hint taken, and someone is still waiting on
+  any flight. The question gives the shift's number, signs and stars, and opens with the focus on
+  keeping it. Keeping it or pressing Escape changes nothing, and a double click or a second Enter is
+  never a yes. If the shift is untouched or over, the new one starts at once.
+- **A hint weighs every listed name that still fits** anyone who is waiting, on open and sealed lists
+  alike, and the best of those is always on offer. It opens without a wait that a player would notice.
+- **Zuremal's par is 6,** in saved shifts too. An unlucky list can still put a par out of reach.
+- **A hint may show names from a sealed list.** That is what the star buys.
 
 ## The rules, and what's proved
 
@@ -93,7 +98,6 @@ range, and that a view asks about a traveler and a turn that exist.
 - With three travelers, a sign's worst case is the largest group that it could leave for any one of
   them. A tie goes to a possible name.
 - A sign has up to ten letters, from A to Z. A repeated sign is refused, and costs nothing.
-- Par is fixed for each flight, so an unlucky list can put it out of reach.
 - Tabs share one shift. If another tab has started a new one and this tab hasn't heard, its next sign,
   hint or new shift isn't played, and it shows the new shift instead.
 - A save that can't be read is replaced by shift 1, with a notice. Its text stays in the browser, under
