@@ -10,7 +10,7 @@ pub table Flight | time: Str | origin: Str | consonants: Str | vowels: Str | sho
   dawn      | "06:40" | "Korima"  | "KLMR"  | "AIO" | 3 | 7 | 15  | 1 | :open   | 3
   morning   | "09:15" | "Selvadi" | "DLRSV" | "AEI" | 5 | 6 | 50  | 1 | :open   | 4
   noon      | "12:30" | "Tomeka"  | "KMNT"  | "AEO" | 4 | 5 | 200 | 1 | :sealed | 9
-  afternoon | "16:05" | "Zuremal" | "JLMRZ" | "AEU" | 3 | 7 | 30  | 3 | :open   | 5
+  afternoon | "16:05" | "Zuremal" | "JLMRZ" | "AEU" | 3 | 7 | 30  | 3 | :open   | 6
   dusk      | "19:50" | "Heviron" | "HLNRV" | "EIO" | 6 | 6 | 60  | 3 | :open   | 6
   midnight  | "23:55" | "Vasiro"  | "LRSV"  | "AIO" | 4 | 6 | 300 | 3 | :sealed | 15
 }

@@ -14,7 +14,7 @@ test "three travelers answer at once, and one who's been met stops" {
   expect logged(tab) == ["2", "MEZE", "3", "", "4", "1", "LUJ", "2", "Met", "5"]
   expect tab.texts(css("figcaption")) == ["You held up MEZE. Beard: “3 edits.” Sun hat: “4 edits.”"]
   expect tab.texts(css(".sheet .met")) == ["LUJ"]
-  expect tab.texts(css(".tally")) == ["2 signs · par 5"]
+  expect tab.texts(css(".tally")) == ["2 signs · par 6"]
 }
 
 test "the board counts who's waiting, and shows a finished flight's stars" {

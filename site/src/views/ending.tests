@@ -1,4 +1,4 @@
-import test_tabs { BrowserTab, css, open_tab }
+import test_tabs { BrowserTab, css, open_blank_tab, open_tab }
 import ../helpers { go_to, hold_up }
 
 with test_tabs
@@ -64,6 +64,33 @@ test "the result says which stars were won, and leads to the next flight" {
   expect tab.texts(css(".line-ups h3 small")) == ["Sign 1, after a hint", "Sign 2", "Sign 3"]
   tab.click("Meet the 09:15 from Selvadi")
   expect tab.texts(css(".sheet h3")) == ["Glasses: 50 names fit"]
+}
+
+const six_signs: List<Text> = ["JUE", "JEREJ", "LAZ", "MUJU", "LUJ", "EREMEJ"]
+
+test "six signs keep to Zuremal's par" {
+  tab = open_tab("/")
+  go_to(tab, "Zuremal")
+  for sign in six_signs { hold_up(tab, sign) }
+  expect tab.texts(css(".result .won")) == ["★Everyone met", "★6 signs or fewer", "★No hints"]
+  tab.click("Shift 1 · ★ 3")
+  expect tab.texts(css(".report tbody td:nth-child(4)")) == ["3", "4", "9", "6", "6", "15"]
+}
+
+test "seven signs miss Zuremal's par" {
+  tab = open_tab("/")
+  go_to(tab, "Zuremal")
+  hold_up(tab, "")
+  for sign in six_signs { hold_up(tab, sign) }
+  expect tab.texts(css(".result .won")) == ["★Everyone met", "★No hints"]
+}
+
+test "a shift that was saved when Zuremal's par was 5 is scored by the new one" {
+  log = six_signs.map(sign => `{"flight":"afternoon","move":{"hold_up":"` + sign + `"}}`)
+  tab = open_blank_tab()
+  tab.store(:local, "shift", `{"number":1,"log":[` + log.join(",") + "]}")
+  tab.visit("/")
+  expect tab.is_visible("Shift 1 · ★ 3") and tab.count(css(".result .won")) == 3
 }
 
 test "a round that another tab finishes doesn't leave a draft in the driver's hands" {
