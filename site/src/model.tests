@@ -108,6 +108,12 @@ fn checked_hint(tab: BrowserTab, model: Model) -> Text {
     .replace("Dispatch says to try ", "")
     .replace("a blank sign", "")
   expect offers.has(best) and offers.all(sign => model.most_left(best) <= model.most_left(sign))
+
+  // The best of all the names that fit is on offer, in a table that's still short.
+  names = model.crowds().flat_map(crowd => crowd)
+  expect offers.filter(sign => names.has(sign)).map(sign => model.most_left(sign)).min()
+    == names.map(name => model.most_left(name)).min()
+  expect offers.size <= model.waiting().size + 4
   tab.click("Close")
   best
 }

@@ -4,7 +4,6 @@ import ./flights { Flight }
 import ./hint { is_possible, pick, worst_case }
 import ./sign { is_sign, longest_sign }
 
-const names_tried = 10
 const scribbles_tried = 12
 
 pub data Offer { sign: Text, worst_case: Int }
@@ -26,7 +25,9 @@ internal fn advise(flight: Flight, crowds: [List<Text>], used: [Text]) -> Hint? 
     given.offers.all_distinct(offer => offer.sign)
       and (every offer in given.offers { is_sign(offer.sign) and not used.has(offer.sign) })
       and every crowd in crowds {
-        any offer in given.offers { crowd.has(offer.sign) }
+        any offer in given.offers {
+          crowd.has(offer.sign) and is_unbeaten(offer.sign, crowd, crowds)
+        }
       }
   }
 
@@ -54,21 +55,12 @@ fn offered_signs(flight: Flight, crowds: [List<Text>], used: [Text]) -> List<Tex
   proved require are_waiting(crowds, used)
   claim result.all_distinct(sign => sign)
   claim every sign in result { is_sign(sign) and not used.has(sign) }
-  claim every crowd in crowds {
-    any sign in result { crowd.has(sign) }
-  }
+  claim every crowd in crowds { has_best_of(result, crowd, crowds) }
 
   var rng = random.new(used.size), batches = List<List<Text>>()
-  for at, crowd in crowds {
-    invariant batches.size == at and are_samples(batches, crowds[..at])
-
-    batches.push(rng.sample(crowd, names_tried))
-  }
-
   batches.push([""])
   batches.push(flight.alphabet().map(letter => flight.run_of(letter)))
   for _ in 0..2 {
-    invariant are_samples(batches, crowds)
     invariant every batch in batches {
       every sign in batch { is_sign(sign) }
     }
@@ -76,30 +68,58 @@ fn offered_signs(flight: Flight, crowds: [List<Text>], used: [Text]) -> List<Tex
     batches.push(List.filled_by(scribbles_tried, _ => scribble(edit rng, flight.alphabet())))
   }
 
-  var offered = List<Text>()
-  for at, batch in batches {
+  var offered = best_names(crowds)
+  for batch in batches {
     invariant offered.all_distinct(sign => sign)
     invariant every sign in offered { is_sign(sign) and not used.has(sign) }
-    invariant every i, crowd in crowds {
-      i >= at or any sign in offered { crowd.has(sign) }
-    }
+    invariant every crowd in crowds { has_best_of(offered, crowd, crowds) }
 
     fresh = batch.filter(sign => not used.has(sign) and not offered.has(sign))
-    prove if at < crowds.size {
-      crowds[at].has(batch[0]) and (fresh.has(batch[0]) or offered.has(batch[0]))
-    }
-
     if pick(fresh, crowds) is some(sign) { offered.push(sign) }
   }
 
   offered
 }
 
-// The first batches are drawn from the crowds, one from each.
-spec fn are_samples(batches: [List<Text>], crowds: [List<Text>]) -> Bool {
-  batches.size >= crowds.size and every at, crowd in crowds {
-    batches[at].size > 0 and every name in batches[at] { crowd.has(name) }
+// For each traveler, the best of their names that isn't already there for another.
+fn best_names(crowds: [List<Text>]) -> List<Text> {
+  proved require every crowd in crowds { crowd.size > 0 }
+  claim result.size <= crowds.size and result.all_distinct(name => name)
+  claim every name in result { is_possible(name, crowds) }
+  claim every crowd in crowds { has_best_of(result, crowd, crowds) }
+
+  weighed = weigh_names(crowds)
+  var chosen = List<Text>()
+  for crowd in crowds {
+    fresh = crowd.filter(name => not chosen.has(name))
+    if fresh.min_by(name => weighed[name]) is some(name) { chosen.push(name) }
   }
+
+  chosen
+}
+
+// Whether no name in the crowd has a smaller worst case than the sign.
+spec fn is_unbeaten(sign: Text, crowd: [Text], crowds: [List<Text>]) -> Bool {
+  every name in crowd { worst_case(sign, crowds) <= worst_case(name, crowds) }
+}
+
+spec fn has_best_of(signs: [Text], crowd: [Text], crowds: [List<Text>]) -> Bool {
+  any sign in signs { crowd.has(sign) and is_unbeaten(sign, crowd, crowds) }
+}
+
+// The worst case of every name that still fits. Travelers who have answered alike have the same
+// crowd, and going through it just once saves eight ninths of the work of Vasiro's first hint.
+fn weigh_names(crowds: [List<Text>]) -> Map<Text, Int> {
+  claim every crowd in crowds {
+    every name in crowd { result.get(name) == worst_case(name, crowds) }
+  }
+
+  var different = List<List<Text>>()
+  for crowd in crowds {
+    if not different.has(crowd) { different.push(crowd) }
+  }
+
+  Map.of(different.flat_map(crowd => crowd), name => (name, worst_case(name, different)))
 }
 
 fn scribble(edit rng: Rng, alphabet: [u8]) -> Text {

@@ -28,18 +28,26 @@ test "hints finish any flight, and never leave more names than they promised" {
     <= 9
 }
 
-// The last scribble here happens to be a listed name, and it used to lose a tie to the one before.
+// The last scribble here happens to be a listed name, and ties with the nonsense before it. The
+// traveler's best name is offered first, so that one wins.
 test "a tie goes to a possible name, even one that was meant as nonsense" {
-  var round = Round(Passengers(114, :noon))
+  var round = Round(Passengers(283, :noon))
   round.hold_up("")
-  for letter in "BCDFGHIJLPQRS".chars {
+  for letter in "BCDFGHIJL".chars {
     round.hold_up(Sign.of("{letter}") else panic("a letter isn't a sign"))
   }
 
   round.take_hint()
   given = try round.hint(:noon)
   expect given.offers[2..]
-    == [Offer { sign: "ENOMMMT", worst_case: 40 }, Offer { sign: "OTENO", worst_case: 40 }]
+    == [Offer { sign: "MOATOE", worst_case: 35 }, Offer { sign: "NAMA", worst_case: 35 }]
 
-  expect round.candidates(0).has("OTENO") and given.best == "OTENO"
+  expect given.offers[0] == Offer { sign: "KATE", worst_case: 35 } and given.best == "KATE"
+  expect ["KATE", "NAMA", "MOATOE"].map(sign => round.candidates(0).has(sign))
+    == [true, true, false]
+}
+
+test "travelers with the same names left are each offered another, best first" {
+  expect best_names([["ANA"], ["MIRA", "KIRA", "MARA"], ["MIRA", "KIRA", "MARA"]])
+    == ["ANA", "KIRA", "MARA"]
 }

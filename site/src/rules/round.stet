@@ -190,6 +190,26 @@ pub fn Round.hint(self, flight: Flight) -> Hint? {
     }
   }
 
+  // The star never buys a worse sign than a listed name that fits someone who's waiting.
+  claim if result is some(given) {
+    every traveler, own_name in @passengers.wanted {
+      every name in @passengers.list {
+        if not @signs.has(own_name) and fits(name, @clues(traveler)) {
+          worst_case(given.best, @crowds()) <= worst_case(name, @crowds())
+        }
+      }
+    }
+  }
+
+  // The best of those names is on offer, even when nonsense does better.
+  claim if result is some(given) {
+    any offer in given.offers {
+      is_possible(offer.sign, @crowds()) and every crowd in @crowds() {
+        every name in crowd { offer.worst_case <= worst_case(name, @crowds()) }
+      }
+    }
+  }
+
   // The player could hold up any of the offers, and none is there twice.
   claim if result is some(given) {
     given.offers.all_distinct(offer => offer.sign)

@@ -1,4 +1,4 @@
-import test_tabs { css, open_tab, wait }
+import test_tabs { BrowserTab, css, open_tab, wait }
 import ../helpers { go_to, hold_up, logged }
 
 with test_tabs
@@ -10,7 +10,7 @@ test "a hint shows each offer's worst case, and letters the smallest" {
 
   // AKIMI, KIROM, MIKIR, MIRAK and MIRIK are left, and would answer MIRIK with 4, 3, 2, 1 and 0.
   expect tab.texts(css(".offers tbody td"))
-    == ["MIRIK", "1", "LMKKI", "2", "RRLK", "2", "AAAAAAA", "3"]
+    == ["MIRIK", "1", "LMKMIAK", "2", "MMLIAK", "2", "AAAAAAA", "3"]
   expect tab.is_visible("Dispatch says to try MIRIK") and tab.texts(css(".bar.best")) == ["1"]
 
   tab.click("Letter it")
@@ -27,8 +27,33 @@ test "a hint weighs all three travelers, and offers a name for each" {
   // The first is MUJU or RUJA, and the second is LUJ, MEZA or RUJAZ, so RUJA would settle both. But
   // the third has ten names, of which five would answer RUJA alike, and only three ERULER.
   expect tab.texts(css(".offers tbody tr"))
-    == ["ERULER 3", "MEZA 4", "LRJ 4", "JZME 4", "RUJA 5", "MMMMMMM 5", "blank 7"]
+    == ["ERULER 3", "REMU 3", "MEZA 4", "AEE 4", "RUJA 5", "MMMMMMM 5", "blank 7"]
   expect tab.is_visible("Dispatch says to try ERULER") and tab.texts(css(".bar.best")) == ["3"]
+}
+
+// Takes a hint, and expects that this name is the best in a table of so many rows.
+fn expect_advice(tab: BrowserTab, name: Str, worst_case: Int, rows: Int) {
+  tab.click("Hint (costs a star)")
+  offers = tab.texts(css(".offers tbody tr"))
+  expect offers.has("{name} {worst_case}") and offers.size == rows
+  expect tab.is_visible("Dispatch says to try {name}")
+  expect tab.texts(css(".bar.best")) == ["{worst_case}"]
+}
+
+test "a first hint finds the best name on the whole list, whether that's open or sealed" {
+  (origin, name, worst_case, rows) =
+    each(("Selvadi", "RESAD", 16, 5), ("Tomeka", "NOKON", 69, 5), ("Vasiro", "LOROLO", 94, 7))
+  tab = open_tab("/")
+  go_to(tab, origin)
+  expect_advice(tab, name, worst_case, rows)
+}
+
+test "a later hint finds the best of the names that fit any of three travelers" {
+  tab = open_tab("/")
+  go_to(tab, "Vasiro")
+  hold_up(tab, "ROVOLO")
+  expect tab.texts(css(".bubble .headline")) == ["6", "5", "3"]
+  expect_advice(tab, "VASAL", 31, 7)
 }
 
 test "a hint costs a star, even if it's closed and the page is reloaded" {
