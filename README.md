@@ -59,6 +59,7 @@ site/src/views. The proofs are about calls that return, and they stop at the edg
 | A traveler tells only the number | A round gives out a name only once it's been held up. Two rounds with the same list, signs, hints and answers agree on who's been met, the candidates, the list's pools, the names left, the notebook's facts, the hint and the stars. | round, secrecy |
 | Crossing off is fair | The candidates are exactly the listed names that fit all of a traveler's answers, and their real name is always one. Each waiting traveler is in a pool that has just their candidates, and each name is sorted under the answer that it would give, which has just one group. | clues, round, sorting |
 | A hint is the best on offer | There's a hint exactly when one has been taken since the last sign and someone is waiting. No offer has a smaller worst case, counting every waiting traveler, and a tie goes to a possible name. The number beside each offer is its worst case. | hint, dispatch, round |
+| A hint is worth its star | No listed name that fits a waiting traveler's answers has a smaller worst case than the hint's sign, and the best of those names is on offer. | dispatch, round |
 | A hint helps | The offers are different, valid signs that haven't been used, with a possible name for each waiting traveler. None leaves anyone more candidates than its number. The best one meets someone or crosses off a name, and puts none back, so following hints finishes a flight. | round, progress |
 | The notebook is true | Each length, count and order that it deduces for a traveler is true of their name. A guess is faulted exactly when it would have given a different answer. | facts, clues, round, shift |
 | The ending is honest | A line-up's top row spells the sign, its bottom row spells the name, and it marks as many edits as the answer. "Names left" counts the names that fit that traveler's answers up to that sign. | lineup, round |
@@ -73,7 +74,7 @@ These are only tested:
 
 - That the generator finishes, which the proofs about a shift assume, and that it still gives the
   names it always has (shifts 1 and 999,999).
-- Which nonsense signs a hint offers, and how few hints finish a flight.
+- Which nonsense signs a hint offers, that its table is short, and how few hints finish a flight.
 - That the notebook deduces anything, where each name goes on the list, and the sum of a shift's stars.
 - All that the page draws, and its handlers, including that they pass the rules the right traveler
   and flight. Page tests read back the answers, the sorted list, the notebook, the hint, the line-ups
@@ -92,9 +93,9 @@ range, and that a view asks about a traveler and a turn that exist.
 
 ## Where the brief was silent
 
-- The offered signs are the dispatcher's shortlist: a possible name for each waiting traveler, a
-  blank, a run of one letter and two scribbles, less any that have been used. You can often letter a
-  better one yourself.
+- The offered signs are the dispatcher's shortlist: the best possible name for each waiting traveler
+  (or the next best, if that's already there), a blank, a run of one letter and two scribbles, less any
+  that have been used. You can sometimes letter better nonsense yourself.
 - With three travelers, a sign's worst case is the largest group that it could leave for any one of
   them. A tie goes to a possible name.
 - A sign has up to ten letters, from A to Z. A repeated sign is refused, and costs nothing.

@@ -1,7 +1,7 @@
 // The dispatcher, who gives hints. Dispatch sees the list and the answers, but not who's waiting.
 import random { Rng }
 import ./flights { Flight }
-import ./hint { is_possible, pick, worst_case }
+import ./hint { is_possible, largest_group, pick, without_repeats, worst_case }
 import ./sign { is_sign, longest_sign }
 
 const scribbles_tried = 12
@@ -35,6 +35,14 @@ internal fn advise(flight: Flight, crowds: [List<Text>], used: [Text]) -> Hint? 
     (any offer in given.offers { offer.sign == given.best }) and every offer in given.offers {
       offer.worst_case == worst_case(offer.sign, crowds)
         and worst_case(given.best, crowds) <= offer.worst_case
+        and every crowd in crowds { largest_group(offer.sign, crowd) <= offer.worst_case }
+    }
+  }
+
+  claim if result is some(given) {
+    any offer in given.offers {
+      is_possible(offer.sign, crowds)
+        and every crowd in crowds { is_unbeaten(offer.sign, crowd, crowds) }
     }
   }
 
@@ -47,7 +55,19 @@ internal fn advise(flight: Flight, crowds: [List<Text>], used: [Text]) -> Hint? 
   if crowds.is_empty() { return none }
   offered = offered_signs(flight, crowds, used)
   best = try pick(offered, crowds)
-  Hint { offers: offered.map(sign => Offer { sign, worst_case: worst_case(sign, crowds) }), best }
+  offers = offered.map(sign => Offer { sign, worst_case: worst_case(sign, crowds) })
+
+  // Each crowd's best name is on offer, so the best of the offered names is the best of all.
+  spec names = offers.filter(offer => is_possible(offer.sign, crowds))
+  prove every crowd in crowds {
+    any offer in names { is_unbeaten(offer.sign, crowd, crowds) }
+  }
+
+  prove names.min_by(offer => offer.worst_case) is some(name)
+    and offers.has(name)
+    and is_possible(name.sign, crowds)
+    and every crowd in crowds { is_unbeaten(name.sign, crowd, crowds) }
+  Hint { offers, best }
 }
 
 // A possible name for each traveler, and then some nonsense.
@@ -90,9 +110,23 @@ fn best_names(crowds: [List<Text>]) -> List<Text> {
 
   weighed = weigh_names(crowds)
   var chosen = List<Text>()
-  for crowd in crowds {
+  for at, crowd in crowds {
+    invariant chosen.size <= at and chosen.all_distinct(name => name)
+    invariant every name in chosen { is_possible(name, crowds) }
+    invariant every i in 0..at { has_best_of(chosen, crowds[i], crowds) }
+
     fresh = crowd.filter(name => not chosen.has(name))
-    if fresh.min_by(name => weighed[name]) is some(name) { chosen.push(name) }
+    if fresh.min_by(name => weighed[name]) is some(name) {
+      prove every other in fresh { worst_case(name, crowds) <= worst_case(other, crowds) }
+      chosen.push(name)
+    }
+
+    // Either the crowd's best name was there already, or the one that's been added is as good.
+    prove crowd.min_by(name => weighed[name]) is some(best)
+      and crowd.has(best)
+      and is_unbeaten(best, crowd, crowds)
+      and (chosen.has(best) or fresh.has(best))
+    prove has_best_of(chosen, crowd, crowds)
   }
 
   chosen
@@ -108,18 +142,14 @@ spec fn has_best_of(signs: [Text], crowd: [Text], crowds: [List<Text>]) -> Bool 
 }
 
 // The worst case of every name that still fits. Travelers who have answered alike have the same
-// crowd, and going through it just once saves eight ninths of the work of Vasiro's first hint.
+// crowd, whose names are weighed just once.
 fn weigh_names(crowds: [List<Text>]) -> Map<Text, Int> {
   claim every crowd in crowds {
     every name in crowd { result.get(name) == worst_case(name, crowds) }
   }
 
-  var different = List<List<Text>>()
-  for crowd in crowds {
-    if not different.has(crowd) { different.push(crowd) }
-  }
-
-  Map.of(different.flat_map(crowd => crowd), name => (name, worst_case(name, different)))
+  names = without_repeats(crowds).flat_map(crowd => crowd)
+  Map.of(names, name => (name, worst_case(name, crowds)))
 }
 
 fn scribble(edit rng: Rng, alphabet: [u8]) -> Text {

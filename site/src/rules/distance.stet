@@ -20,22 +20,26 @@ pub spec fn fewest(sign: [u8], name: [u8]) -> Int {
 pub fn distance(sign: [u8], name: [u8]) -> Int {
   claim result == fewest(sign, name)
 
-  // row[j] is the distance from the part of the sign that's been read to the name's first j
-  // letters.
-  var row = List.filled_by(name.size + 1, j => j)
+  // row[j] is the distance from the part of the sign that's been read to the name's first j + 1
+  // letters. It's overwritten in place, since a hint can ask for 90,000 distances.
+  var row = List.filled_by(name.size, j => j + 1)
   for i, letter in sign {
-    invariant every j in 0..=name.size { row[j] == fewest(sign[..i], name[..j]) }
+    invariant row.size == name.size
+    invariant every j in 0..name.size { row[j] == fewest(sign[..i], name[..j + 1]) }
 
-    var next: List<Int> = [i + 1]
+    var corner = i, left = i + 1
     for j, wanted in name {
-      invariant every k in 0..=j { next[k] == fewest(sign[..i + 1], name[..k]) }
+      invariant row.size == name.size
+      invariant corner == fewest(sign[..i], name[..j]) and left == fewest(sign[..i + 1], name[..j])
+      invariant every k in 0..j { row[k] == fewest(sign[..i + 1], name[..k + 1]) }
+      invariant every k in j..name.size { row[k] == fewest(sign[..i], name[..k + 1]) }
 
       mismatch = if letter == wanted { 0 } else { 1 }
-      next.push(min(row[j] + mismatch, min(row[j + 1], next[j]) + 1))
+      left = min(corner + mismatch, min(row[j], left) + 1)
+      corner = row[j]
+      row[j] = left
     }
-
-    row = next
   }
 
-  row[name.size]
+  row.last() else sign.size
 }

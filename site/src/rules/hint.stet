@@ -17,7 +17,15 @@ pub fn largest_group(sign: Str, crowd: [Text]) -> Int {
   }
 
   answers = crowd.map(name => distance(sign, name))
-  answers.map(answer => answers.count(other => other == answer)).max() else 0
+  without_repeats(answers).map(answer => answers.count(other => other == answer)).max() else 0
+}
+
+internal fn without_repeats<T: Equal + Copy>(items: [T]) -> List<T> {
+  claim every item in items { result.has(item) }
+  claim every item in result { items.has(item) }
+
+  places = List.filled_by(items.size, at => at)
+  places.filter(at => items.find(items[at]) == at).map(at => items[at])
 }
 
 // The most candidates that the sign could leave for any one traveler.
@@ -29,7 +37,7 @@ pub fn worst_case(sign: Str, crowds: [List<Text>]) -> Int {
     any crowd in crowds { largest_group(sign, crowd) == result }
   }
 
-  crowds.map(crowd => largest_group(sign, crowd)).max() else 0
+  without_repeats(crowds).map(crowd => largest_group(sign, crowd)).max() else 0
 }
 
 // Whether the sign could be the name of someone who's waiting.
