@@ -116,3 +116,36 @@ pub fn Shift.stars_for(self, flight: Flight) -> Int {
 }
 
 pub fn Shift.total_stars(self) -> Int { Flight.all.sum(flight => @stars_for(flight)) }
+
+pub fn Shift.total_signs(self) -> Int { Flight.all.sum(flight => @round(flight).signs.size) }
+
+// The first move of a shift always counts, so any entry in the log means a sign or a hint.
+pub fn Shift.is_in_progress(self) -> Bool {
+  claim result
+    == (not @log.is_empty() and any flight in Flight.all { not @round(flight).is_over() })
+
+  not @log.is_empty() and @next_flight(:dawn) is not none
+}
+
+// Replaces the shift with a fresh one, unless that needs a yes. `given_up` is the shift that the
+// player has agreed to lose, as it stood then, so a yes doesn't cover what's been played since.
+pub fn start_afresh(edit shift: Shift, number: ShiftNumber, given_up: Shift?) -> Bool {
+  claim result == (not old shift.is_in_progress() or given_up == old shift)
+  claim if result { shift == Shift(number) } else { shift == old shift }
+
+  // No sign or hint is lost without a yes while anyone is waiting, even on another flight.
+  claim every played in Flight.all {
+    every unfinished in Flight.all {
+      round = (old shift).round(played)
+      is_untouched = round.signs.is_empty() and round.hints.is_empty()
+      is_untouched
+        or (old shift).round(unfinished).is_over()
+        or given_up == old shift
+        or shift == old shift
+    }
+  }
+
+  if shift.is_in_progress() and given_up != shift { return false }
+  shift = Shift(number)
+  true
+}

@@ -55,3 +55,36 @@ test "a shift that was saved by an earlier page still replays" {
   expect shift.round(:dusk).signs == ["HELIO", ""] and shift.round(:dusk).hints == [1]
   expect shift.round(:dawn).signs == ["KIM"]
 }
+
+test "a shift is in progress from its first sign or hint until its last traveler is met" {
+  var shift = Shift(1)
+  expect not shift.is_in_progress()
+  shift.play(each(Flight.dawn, :midnight), each(Move.take_hint, :hold_up("")))
+  for flight in Flight.all {
+    for name in Shift(1).round(flight).passengers.wanted {
+      expect shift.is_in_progress()
+      shift.play(flight, :hold_up(Sign.of(name) else panic("a name isn't a sign")))
+    }
+  }
+
+  expect not shift.is_in_progress()
+}
+
+test "a shift's signs are added up over its flights, without those that didn't count" {
+  var shift = Shift(1)
+  for sign in List<Sign>() + ["KIM", "KIM", "MIRAK", "AROM"] { shift.play(:dawn, :hold_up(sign)) }
+  shift.play(:dusk, :take_hint)
+  shift.play(:dusk, :hold_up(""))
+  expect shift.total_signs() == 3
+}
+
+test "a yes covers a shift only as it stood" {
+  var shift = Shift(1)
+  shift.play(:dawn, :take_hint)
+  earlier = copy shift
+  shift.play(:dusk, :hold_up("HELIO"))
+  latest = copy shift
+  expect not start_afresh(edit shift, each(1, 2), each(none, some(earlier))) and shift == latest
+  expect start_afresh(edit shift, 2, latest) and shift == Shift(2)
+  expect start_afresh(edit shift, 3, none) and shift == Shift(3)
+}
