@@ -63,6 +63,7 @@ site/src/views. The proofs are about calls that return, and they stop at the edg
 | A hint helps | The offers are different, valid signs that haven't been used, with a possible name for each waiting traveler. None leaves anyone more candidates than its number. The best one meets someone or crosses off a name, and puts none back, so following hints finishes a flight. | round, progress |
 | The notebook is true | Each length, count and order that it deduces for a traveler is true of their name. A guess is faulted exactly when it would have given a different answer. | facts, clues, round, shift |
 | The ending is honest | A line-up's top row spells the sign, its bottom row spells the name, and it marks as many edits as the answer. "Names left" counts the names that fit that traveler's answers up to that sign. | lineup, round |
+| A shift isn't lost unasked | A shift that has a sign or a hint, and someone waiting on any flight, is replaced exactly when the yes was for that shift as it now stands. Otherwise it's left as it was. One with no moves, or with everyone met, is replaced at once. | shift |
 | The stars are earned | A flight has none until everyone is met, and then has each exactly when its goal was reached. Its count of stars uses its own par. A shift is over exactly when all its flights are, and the next flight passes over only finished ones. | stars, shift |
 
 The compiler also keeps the page from reading a waiting traveler's name, from putting a hint together
@@ -75,7 +76,10 @@ These are only tested:
 - That the generator finishes, which the proofs about a shift assume, and that it still gives the
   names it always has (shifts 1 and 999,999).
 - Which nonsense signs a hint offers, that its table is short, and how few hints finish a flight.
-- That the notebook deduces anything, where each name goes on the list, and the sum of a shift's stars.
+- That the notebook deduces anything, where each name goes on the list, and the sums of a shift's signs
+  and stars.
+- That the page starts a shift only by the proved rule, and passes on a yes only when the player has given
+  one (views/report.tests and two_tabs.tests).
 - All that the page draws, and its handlers, including that they pass the rules the right traveler
   and flight. Page tests read back the answers, the sorted list, the notebook, the hint, the line-ups
   and the report, both against examples and against a plain model of generated rounds (model.tests).
@@ -101,6 +105,8 @@ range, and that a view asks about a traveler and a turn that exist.
 - A sign has up to ten letters, from A to Z. A repeated sign is refused, and costs nothing.
 - Tabs share one shift. If another tab has started a new one and this tab hasn't heard, its next sign,
   hint or new shift isn't played, and it shows the new shift instead.
+- A yes covers a shift only as the question showed it. If another tab has played on, the question is
+  put again with the new figures. If that tab has finished the shift or started one, it's dropped.
 - A save that can't be read is replaced by shift 1, with a notice. Its text stays in the browser, under
   "shift.unread". A sign that hasn't been held up isn't saved, and doesn't follow you to another flight.
 - A save holds the shift's number and the moves, and not the names. Changing the generator or the
@@ -114,5 +120,7 @@ It leaves out these:
 
 - extra/diff_view compares lines or prose, and the line-ups need a shortest list of letter edits.
 - extra/data_table isn't used for the passenger list, whose names slide between groups of a chart.
+- dialog.confirm can't change its words when another tab plays on, so the question before clearing a
+  shift is a dialog.AlertDialog.
 - widgets/shortcuts is for commands, and the only keys here are the letters of the sign.
 - widgets/toasts would put a refusal far from the field that it's about.

@@ -128,6 +128,7 @@ test "a shift that's started while the browser can't save is played, and is save
   tab.set_storage_full(true)
   tab.click("Shift 1 · ★ 3")
   tab.click("Start that shift")
+  tab.click("Clear it and start shift 2")
   hold_up(tab, "A")
   tab.set_storage_full(false)
   hold_up(tab, "")

@@ -1,7 +1,7 @@
 // The page's state, and everything that the player can do to it.
 import storage
 import ./rules/flights { Flight }
-import ./rules/shift { Move, Shift, ShiftNumber }
+import ./rules/shift { Move, Shift, ShiftNumber, start_afresh }
 import ./rules/sign { Sign, longest_sign, read_sign }
 
 live saved = storage.slot("shift", Shift(1))
@@ -37,11 +37,14 @@ pub fn go_to(chosen: Flight) {
 
 pub fn show_report(is_open: Bool) { @is_report_open = is_open }
 
-pub fn start_shift(number: ShiftNumber) {
-  if not change_shift(it => it = Shift(number)) { return }
+// Returns false if the shift was kept. It's the save that's judged and not what this tab shows,
+// since another tab may have played on.
+pub fn start_shift(number: ShiftNumber, take given_up: Shift? = none) -> Bool {
+  if not change_shift(it => start_afresh(edit it, number, given_up)) { return false }
   @flight = :dawn
   @is_report_open = false
   put_sign_away()
+  true
 }
 
 fn put_sign_away() {
@@ -82,16 +85,15 @@ pub fn take_hint() {
 
 fn play(move: Move) -> Bool {
   current = @flight
-  change_shift(it => it.play(current, move))
+  change_shift(it => {
+    it.play(current, move)
+    true
+  })
 }
 
 // Another tab may have started a shift that this one hasn't heard of. The player didn't mean to
 // change that one, so this then only brings the page up to date, and returns false.
-fn change_shift(make_change: pure fn(edit Shift)) -> Bool {
+fn change_shift(make_change: pure fn(edit Shift) -> Bool) -> Bool {
   shown = @shift.number
-  @saved.change(it => {
-    if it.number != shown { return false }
-    make_change(edit it)
-    true
-  })
+  @saved.change(it => it.number == shown and make_change(edit it))
 }

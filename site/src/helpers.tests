@@ -16,3 +16,16 @@ pub fn open_shift(number: Int) -> BrowserTab {
   tab.visit("/")
   tab
 }
+
+// Opens the report, and presses its button to start this shift.
+pub fn ask_to_start(tab: BrowserTab, number: Int) {
+  tab.click(css(".masthead button:last-child"))
+  tab.type(css(".report input"), "{number}")
+  tab.click("Start that shift")
+}
+
+// What the question says would be lost. It's none if nothing is being asked.
+pub fn stakes(tab: BrowserTab) -> Text? {
+  words = try tab.texts(css("#stakes")).first()
+  words.cut_text(" so far").0
+}

@@ -1,6 +1,6 @@
 // What a player can see on a small screen. These need layout, so they run in Chromium.
 import test_tabs { BoundingBox, BrowserTab, css, open_tab, wait }
-import ./helpers { go_to, hold_up }
+import ./helpers { ask_to_start, go_to, hold_up }
 
 with test_tabs
 
@@ -95,4 +95,16 @@ test "at any width, nothing spills out of a panel, in play, in a dialog or at th
 
   tab.click(css(".masthead button:last-child"))
   expect overfull_panels(tab) == []
+}
+
+test "on any screen, the question before clearing a shift is all in sight" {
+  set_time_limit(120s)
+  (width, height) = each((320, 480), (568, 280), (1280, 600))
+  tab = open_tab("/")
+  tab.resize(width, height)
+  hold_up(tab, "KIM")
+  ask_to_start(tab, 999_999)
+  expect overfull_panels(tab) == []
+  window = BoundingBox { x: 0.0, y: 0.0, width: F64(width), height: F64(height) }
+  expect tab.bounding_boxes(css("[role=alertdialog], [role=alertdialog] *")).all(part => is_level_with(part, window))
 }

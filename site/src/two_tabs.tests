@@ -1,6 +1,6 @@
 // Two tabs share one save, and either may be behind the other.
 import test_tabs { BrowserTab, css, open_tab }
-import ./helpers { hold_up }
+import ./helpers { ask_to_start, hold_up, stakes }
 
 with test_tabs
 
@@ -64,12 +64,16 @@ test "the report doesn't offer the shift that another tab is playing as the next
 type Step = sign | hint | next_shift
 
 const report_button = css(".masthead button:last-child")
+const yes_button = css("[role=alertdialog] button:first-child")
 
 fn take_step(tab: BrowserTab, step: Step, turn: Int) {
   match step {
     :sign => hold_up(tab, "A".repeat(turn + 1))
     :hint => for target in [css("#hint"), "Close"] { tab.click(target) }
-    :next_shift => for target in [report_button, "Start that shift"] { tab.click(target) }
+    :next_shift => {
+      for target in [report_button, "Start that shift"] { tab.click(target) }
+      if stakes(tab) is not none { tab.click(yes_button) }
+    }
   }
 }
 
@@ -87,4 +91,50 @@ test "whatever another tab does, a dialog is either as a new tab would show it o
     expect first.screen() == fresh.screen()
     fresh.close()
   }
+}
+
+const first_shift = `{"number":1,"log":[{"flight":"dusk","move":{"hold_up":"HELIO"}}]}`
+
+test "a tab that takes its shift to be untouched asks before it clears another tab's signs" {
+  tab = open_tab("/")
+  tab.store(:local, "shift", first_shift, is_heard: false)
+  ask_to_start(tab, each(1, 2))
+  expect stakes(tab) == "Shift 1 has 1 sign and 0 stars"
+  expect tab.stored(:local, "shift") == first_shift
+}
+
+test "a yes doesn't cover signs that the question didn't know of, even if it's pressed twice" {
+  tab = open_tab("/")
+  tab.click(css("#hint"))
+  tab.click("Close")
+  ask_to_start(tab, 2)
+  tab.store(:local, "shift", first_shift, is_heard: false)
+  if each(false, true) { tab.double_click(yes_button) } else { tab.press_in(yes_button, "enter") }
+  expect stakes(tab) == "Shift 1 has 1 sign and 0 stars" and tab.is_focused("Keep this shift")
+  expect tab.stored(:local, "shift") == first_shift
+  tab.press_in(yes_button, "enter")
+  expect tab.is_visible("Shift 2 · ★ 0")
+}
+
+test "a yes to losing one shift doesn't clear another" {
+  tab = open_tab("/")
+  hold_up(tab, "KIM")
+  ask_to_start(tab, 3)
+  tab.store(:local, "shift", second_shift, is_heard: false)
+  tab.click(yes_button)
+  expect tab.stored(:local, "shift") == second_shift
+  expect tab.is_visible("Shift 2 so far") and stakes(tab) is none
+}
+
+test "the question follows another tab's signs, and is dropped for good if that starts a shift" {
+  (first, second) = (open_tab("/"), open_tab("/"))
+  hold_up(first, "KIM")
+  ask_to_start(first, 5)
+  first.focus(yes_button)
+  hold_up(second, "MIRAK")
+  expect stakes(first) == "Shift 1 has 2 signs and 3 stars" and first.is_focused("Keep this shift")
+  ask_to_start(second, each(1, 2))
+  second.click(yes_button)
+  hold_up(second, "AAA")
+  expect stakes(first) is none
 }

@@ -1,5 +1,7 @@
 import test_tabs { css, open_tab }
-import ../helpers { go_to, hold_up, logged }
+import ../helpers { ask_to_start, go_to, hold_up, logged, stakes }
+import ../rules/flights { Flight }
+import ../rules/helpers as rule_helpers { travelers_of }
 
 with test_tabs
 
@@ -38,6 +40,7 @@ test "a new shift has new passengers and no signs, and is saved" {
   go_to(tab, "Heviron")
   tab.click("Shift 1 · ★ 3")
   tab.click("Start that shift")
+  tab.click("Clear it and start shift 2")
   expect tab.texts(css(".sheet h3")) == ["Bowler hat: 15 names fit"]
   second_list = tab.texts(css(".possible"))
   expect second_list != first_list
@@ -64,4 +67,89 @@ test "the report says why a number that's too large is refused" {
   tab.type(css(".report input"), "1000000")
   tab.press("enter")
   expect tab.is_visible("Choose a number from 1 to 999,999.")
+}
+
+test "a shift in progress is kept by Enter, and cleared by a yes" {
+  tab = open_tab("/")
+  hold_up(tab, "MIRAK")
+  go_to(tab, "Selvadi")
+  hold_up(tab, "RESAD")
+  ask_to_start(tab, 2)
+  expect stakes(tab) == "Shift 1 has 2 signs and 3 stars" and tab.is_focused("Keep this shift")
+  tab.press("enter")
+  expect stakes(tab) is none and tab.is_visible("Shift 1 so far")
+  tab.reload()
+  ask_to_start(tab, 2)
+  expect stakes(tab) == "Shift 1 has 2 signs and 3 stars"
+  tab.click("Clear it and start shift 2")
+  expect tab.is_visible("Shift 2 · ★ 0") and tab.count(css("dialog")) == 0
+  expect tab.texts(css("[aria-selected=true] .origin, .tally b")) == ["Korima", "0 signs"]
+  expect tab.stored(:local, "shift") == `{"number":2,"log":[]}`
+}
+
+test "a hint alone is worth asking about, even when the same shift is started" {
+  tab = open_tab("/")
+  tab.click("Hint (costs a star)")
+  tab.click("Close")
+  ask_to_start(tab, 1)
+  expect stakes(tab) == "Shift 1 has 0 signs and 0 stars"
+  tab.press("escape")
+  expect stakes(tab) is none and tab.texts(css("#hint")) == ["Hint"]
+  tab.click("Start that shift")
+  tab.click("Clear it and start shift 1")
+  expect tab.texts(css("#hint")) == ["Hint (costs a star)"]
+}
+
+test "a shift that's untouched or over is replaced with no question" {
+  set_time_limit(120s)
+  tab = open_tab("/")
+  tab.type("Your sign", "KIM")
+  ask_to_start(tab, 2)
+  expect tab.is_visible("Shift 2 · ★ 0") and tab.count(css("dialog")) == 0
+  for flight in Flight.all {
+    go_to(tab, flight.origin)
+    for name in travelers_of(2, flight) { hold_up(tab, name) }
+  }
+
+  ask_to_start(tab, 3)
+  expect tab.is_visible("Shift 3 · ★ 0") and tab.count(css("dialog")) == 0
+}
+
+test "keeping a shift leaves the save, the flight, the draft and the report as they were" {
+  tab = open_tab("/")
+  go_to(tab, "Heviron")
+  hold_up(tab, "HELIO")
+  tab.type("Your sign", "VON")
+  tab.click("Shift 1 · ★ 0")
+  tab.type(css(".report input"), "77")
+  (screen, save) = (tab.screen(), tab.stored(:local, "shift"))
+  tab.click("Start that shift")
+  expect stakes(tab) == "Shift 1 has 1 sign and 0 stars"
+  if each(false, true) { tab.click("Keep this shift") } else { tab.press("escape") }
+  expect tab.screen() == screen and tab.stored(:local, "shift") == save
+  expect tab.is_focused("Start that shift")
+}
+
+test "no number of Enters or spaces is a yes" {
+  tab = open_tab("/")
+  hold_up(tab, "KIM")
+  tab.click("Shift 1 · ★ 0")
+  tab.press_in(each(css(".report input"), "Start that shift"), "enter")
+  key = each("enter", "space")
+  for _ in 0..4 { tab.press(key) }
+  expect logged(tab) == ["1", "KIM", "4"]
+}
+
+test "a double click leaves the question open, with the focus on keeping the shift" {
+  tab = open_tab("/")
+  (width, height) = each((320, 480), (568, 280), (1280, 800))
+  tab.resize(width, height)
+  hold_up(tab, "KIM")
+  tab.click("Shift 1 · ★ 0")
+  tab.double_click("Start that shift")
+  expect tab.is_focused("Keep this shift") and logged(tab) == ["1", "KIM", "4"]
+
+  // The yes isn't under the pointer, so not even a second click that comes much later can press it.
+  expect not tab.bounding_box("Clear it and start shift 2")
+    .overlaps(tab.bounding_box("Start that shift"))
 }
