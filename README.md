@@ -68,7 +68,8 @@ site/src/views. The proofs are about calls that return, and they stop at the edg
 
 The compiler also keeps the page from reading a waiting traveler's name, from putting a hint together
 itself, and from playing a move anywhere but in game.stet. Code in site/src/rules can read the names,
-so when you give the page a new question to ask there, add it to secrecy.stet. This guards against
+so the page may call only the functions there that package.stet lists. A new one doesn't compile until
+it's listed, and that's the time to add it to secrecy.stet. This guards against
 slips. Anyone who sets out to can still work the names out from the shift's number.
 
 These are only tested:

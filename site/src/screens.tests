@@ -106,5 +106,6 @@ test "on any screen, the question before clearing a shift is all in sight" {
   ask_to_start(tab, 999_999)
   expect overfull_panels(tab) == []
   window = BoundingBox { x: 0.0, y: 0.0, width: F64(width), height: F64(height) }
-  expect tab.bounding_boxes(css("[role=alertdialog], [role=alertdialog] *")).all(part => is_level_with(part, window))
+  expect tab.bounding_boxes(css("[role=alertdialog], [role=alertdialog] *"))
+    .all(part => is_level_with(part, window))
 }

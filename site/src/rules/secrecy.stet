@@ -1,4 +1,5 @@
 // Proves that a traveler tells only the number. None of this is built into the page.
+// package.stet lists what the page may ask, and each new question about a round belongs here too.
 import ./edits { zero_means_same }
 import ./flights { Flight }
 import ./round { Round }
