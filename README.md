@@ -20,7 +20,7 @@ It's written in Stet, whose pages are experimental, and it has been tried only i
 
     stet run --watch    # serves it at http://127.0.0.1:8080, and needs Node 22.15 or later
     stet test           # runs the tests, some of them in Chromium
-    stet test --scripts # also runs test/focus.py, which needs Python 3
+    stet test --scripts # also runs test/focus.py and test/twins.py, which need Python 3.10
     stet prove          # proves the claims
     stet release        # writes the site to site/dist
 
@@ -86,8 +86,11 @@ These are only tested:
   and the report, both against examples and against a plain model of generated rounds (model.tests).
 - That the page itself gives nothing away, and doesn't show a sealed list. On each flight, two shifts
   whose travelers answer alike have to get the same words, and on two flights the same main
-  attributes (views/gate.tests). Two shifts never share an open list, so only its layout is compared
-  (views/sheet.tests).
+  attributes (views/gate.tests).
+- That an open list gives nothing away. test/twins.py builds a copy of the page in which it can choose
+  who on a list is waiting. On each open flight, travelers who answer alike have to get the very same
+  HTML and focus: at the start, after each of three signs and a hint, and as names are pointed at and
+  lettered. A leak that waited for some other moment would be stopped only by package.stet's list.
 - Saving: reloads, an earlier page's save, a damaged or full store, and two tabs, one of which may be
   behind the other (two_tabs.tests).
 - That the page and its dialogs fit a screen from 320 pixels wide (screens.tests), and that the focus

@@ -1,6 +1,6 @@
 // The first list is AKIMI AROM ILIKARI KIM KIMAKOL KIROM LOMOLO MIKIR MIRAK MIRAMIR MIRIK MOROMIR
 // RIKA RILOMAK ROKOLIR, and the traveler is MIRAK.
-import test_tabs { BrowserTab, css, open_tab, wait }
+import test_tabs { BoundingBox, BrowserTab, css, open_tab, wait }
 import ../helpers { go_to, hold_up }
 
 with test_tabs
@@ -61,4 +61,20 @@ test "travelers who have answered alike share their names, and the forecast take
   // Six of the fifteen have four letters, and only two of the three share a length.
   tab.click("Blank")
   expect tab.texts(css(".forecast b")) == ["6 names"]
+}
+
+// test/twins.py compares all of the HTML, on every open flight and after signs too.
+test "before any sign, the traveler's name is drawn like the other fourteen" {
+  tab = open_tab("/")
+  names = tab.texts(css(".sheet .name"))
+  expect names.size == 15 and names == names.sorted() and names.has("MIRAK")
+  for attribute in ["class", "aria-description", "aria-label", "title", "disabled"] {
+    expect names.all(name => tab.attribute(name, attribute) == tab.attribute("AKIMI", attribute))
+  }
+
+  // They're all of one size, and fill three lines of five in order.
+  boxes = tab.bounding_boxes(css(".sheet .name"))
+  for at, box in boxes {
+    expect box == BoundingBox { ..boxes[0], x: boxes[at % 5].x, y: boxes[at - at % 5].y }
+  }
 }

@@ -1,0 +1,84 @@
+"""Serves a built site on the loopback address, and runs JavaScript on it in Chromium."""
+import contextlib
+import functools
+import http.server
+import json
+import os
+import shutil
+import subprocess
+import tempfile
+import threading
+
+
+class QuietHandler(http.server.SimpleHTTPRequestHandler):
+    def log_message(self, *_):
+        pass
+
+
+class Tab:
+    """Speaks Chromium's DevTools protocol, whose messages are JSON with a zero byte after each."""
+
+    def __init__(self, process, address):
+        self.process, self.address, self.unread, self.session = process, address, b"", {}
+        target = self.call("Target.createTarget", url="about:blank")
+        self.session = self.call("Target.attachToTarget", flatten=True, **target)
+        self.call("Page.enable")
+        self.load()
+
+    def receive(self, is_awaited):
+        while True:
+            while b"\0" not in self.unread:
+                more = self.process.stdout.read1()
+                assert more, "Chromium has stopped"
+                self.unread += more
+            text, self.unread = self.unread.split(b"\0", 1)
+            if is_awaited(message := json.loads(text)):
+                return message
+
+    def call(self, method, **params):
+        request = {"id": 1, "method": method, "params": params, **self.session}
+        self.process.stdin.write(json.dumps(request).encode() + b"\0")
+        self.process.stdin.flush()
+        reply = self.receive(lambda message: "id" in message)
+        assert "result" in reply, reply
+        return reply["result"]
+
+    def load(self):
+        self.call("Page.navigate", url=self.address)
+        self.receive(lambda message: message.get("method") == "Page.loadEventFired")
+
+    def run(self, function, *arguments):
+        """Calls a JavaScript function on the page, and waits for its result."""
+        code = f"({function})(...{json.dumps(arguments)})"
+        reply = self.call("Runtime.evaluate", expression=code, awaitPromise=True, returnByValue=True)
+        assert "exceptionDetails" not in reply, reply["exceptionDetails"]
+        return reply["result"].get("value")
+
+    def open_save(self, shift):
+        self.run("shift => localStorage.setItem('shift', shift)", json.dumps(shift))
+        self.load()
+
+
+@contextlib.contextmanager
+def open_site(folder):
+    handler = functools.partial(QuietHandler, directory=folder)
+    program = os.environ.get("CHROME") or os.environ.get("CHROME_PATH") or shutil.which("chromium")
+    assert program, "Put chromium on the PATH, or name it in CHROME_PATH."
+    with (
+        http.server.ThreadingHTTPServer(("127.0.0.1", 0), handler) as server,
+        tempfile.TemporaryDirectory(ignore_cleanup_errors=True) as profile,
+    ):
+        threading.Thread(target=server.serve_forever, daemon=True).start()
+        flags = ["--headless", "--remote-debugging-pipe", f"--user-data-dir={profile}"]
+        flags.append("--disable-background-networking")
+        if os.geteuid() == 0:
+            flags.append("--no-sandbox")  # Chromium won't start as root without it.
+
+        # Chromium reads its commands from descriptor 3, and answers on 4.
+        command = ["sh", "-c", 'exec "$@" 3<&0 4>&1 >/dev/null 2>&1', "sh", program, *flags]
+        with subprocess.Popen(command, stdin=subprocess.PIPE, stdout=subprocess.PIPE) as process:
+            try:
+                yield Tab(process, f"http://127.0.0.1:{server.server_port}/")
+            finally:
+                process.terminate()
+                server.shutdown()
