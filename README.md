@@ -111,6 +111,7 @@ range, and that a view asks about a traveler and a turn that exist.
   hint or new shift isn't played, and it shows the new shift instead.
 - A yes covers a shift only as the question showed it. If another tab has played on, the question is
   put again with the new figures. If that tab has finished the shift or started one, it's dropped.
+- Moves that the browser couldn't save are known only to their own tab, so no other asks about them.
 - A save that can't be read is replaced by shift 1, with a notice. Its text stays in the browser, under
   "shift.unread". A sign that hasn't been held up isn't saved, and doesn't follow you to another flight.
 - A save holds the shift's number and the moves, and not the names. Changing the generator or the

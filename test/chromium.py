@@ -14,6 +14,11 @@ class QuietHandler(http.server.SimpleHTTPRequestHandler):
     def log_message(self, *_):
         pass
 
+    def handle(self):
+        # A page that's being left hangs up on what it has asked for.
+        with contextlib.suppress(ConnectionError):
+            super().handle()
+
 
 class Tab:
     """Speaks Chromium's DevTools protocol, whose messages are JSON with a zero byte after each."""

@@ -138,7 +138,7 @@ def expect_same(one, other, story):
 
 def compare_twins(tab, origin, travelers, guess):
     tab.open_save({"number": 1, "log": []})
-    names = tab.run(GO_TO, origin)
+    names = sorted(tab.run(GO_TO, origin))
     moves = ["WWWWWWWWWW", None, "", guess]
     parties = choose_parties(names, travelers, moves)
     suspects = sorted(set(itertools.chain(*parties)))

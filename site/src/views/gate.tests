@@ -22,7 +22,7 @@ table Twin | flight: Flight | shift: Int | signs: Str {
 // Words are quick to read. Attributes take a call each, and styles need Chromium as well.
 type Aspect = words | attributes | styles
 
-// This leaves out an open list, which two shifts never share. sheet.tests compares two rounds on
+// This leaves out an open list, which two shifts never share. test/twins.py compares two rounds on
 // one list.
 fn drawn(tab: BrowserTab, aspect: Aspect) -> List<Text> {
   match aspect {
