@@ -69,14 +69,15 @@ site/src/views. The proofs are about calls that return, and they stop at the edg
 The compiler also keeps the page from reading a waiting traveler's name, from putting a hint together
 itself, and from playing a move anywhere but in game.stet. Code in site/src/rules can read the names,
 so the page may call only the functions there that package.stet lists. A new one doesn't compile until
-it's listed, and that's the time to add it to secrecy.stet. This guards against
-slips. Anyone who sets out to can still work the names out from the shift's number.
+it's listed, and that's the time to add it to secrecy.stet. This guards against slips. Anyone who sets
+out to can still work the names out from the shift's number.
 
 These are only tested:
 
 - That the generator finishes, which the proofs about a shift assume, and that it still gives the
   names it always has (shifts 1 and 999,999).
 - Which nonsense signs a hint offers, that its table is short, and how few hints finish a flight.
+- That a shift with a move in its log always has a sign or a hint to show for it.
 - That the notebook deduces anything, where each name goes on the list, and the sums of a shift's signs
   and stars.
 - That the page starts a shift only by the proved rule, and passes on a yes only when the player has given
@@ -95,6 +96,9 @@ These are only tested:
   behind the other (two_tabs.tests).
 - That the page and its dialogs fit a screen from 320 pixels wide (screens.tests), and that the focus
   can be seen on the first screen (test/focus.py).
+
+A hint's speed was only measured, by hand. The first on Vasiro, which is the slowest, opens in about
+55 ms in Chromium, and in about 220 ms with the processor slowed four times.
 
 These are checked as the page runs: that a typed or saved sign is valid, that a shift's number is in
 range, and that a view asks about a traveler and a turn that exist.

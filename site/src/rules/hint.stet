@@ -17,7 +17,11 @@ pub fn largest_group(sign: Str, crowd: [Text]) -> Int {
   }
 
   answers = crowd.map(name => distance(sign, name))
-  without_repeats(answers).map(answer => answers.count(other => other == answer)).max() else 0
+  sizes = without_repeats(answers).map(answer => answers.count(other => other == answer))
+
+  // Leaving out the repeats leaves out no group.
+  prove every answer in answers { sizes.has(answers.count(other => other == answer)) }
+  sizes.max() else 0
 }
 
 internal fn without_repeats<T: Equal + Copy>(items: [T]) -> List<T> {

@@ -63,6 +63,8 @@ proof fn one_more_answer(before: Round, sign: Text, after: Round, traveler: Int)
 
   answer = Clue { sign, edits: distance(sign, name) }
   prove after.clues(traveler) == before.clues(traveler) + [answer]
+
+  // What's left is the group that gave this answer, and that's no larger than the largest.
   keeps_its_promise(before.passengers.list, before.clues(traveler), name, answer)
   one_group_is_left(before.passengers.list, before.clues(traveler), answer)
   prove after.candidates(traveler).size
