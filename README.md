@@ -8,8 +8,9 @@ A shift has six flights, and the last three have three travelers who all answer 
 
 - On an **open list**, the names sort themselves by the answer each would give, as you type. Look
   for a sign that leaves only small groups.
-- On a **sealed list**, you have a notebook instead. A blank sign gives the length, AAAAAA counts
-  the As, and a short sign tests the order of its letters.
+- On a **sealed list**, you have a notebook instead, which puts each traveler's answers together. A
+  blank sign gives the length, AAAAAA counts the As, and a short sign tests the order of its letters.
+- Before you spend a sign, a line above it gives its **worst case**.
 - A **hint** offers a few signs, and picks the one with the smallest worst case.
 - Each flight ends with every sign lined up against every name. Its three stars are for meeting
   everyone, for keeping to par and for taking no hints.
@@ -32,6 +33,10 @@ These must always hold:
   they played it in.
 - No name that still fits a waiting traveler has a smaller worst case than the hint's sign.
 - The passenger list shows nothing about a traveler's name that their answers haven't told.
+- The notebook shows exactly what a traveler's answers settle about length, counts and places. It never
+  rules out their real name, and never keeps a spelling or a letter that the answers rule out.
+- On a sealed flight, the notebook and the worst-case line depend only on the flight, the signs and the
+  answers, never on which names are listed.
 
 The owner has also decided these:
 
@@ -43,7 +48,26 @@ The owner has also decided these:
 - **A hint weighs every listed name that still fits** anyone who is waiting, on open and sealed lists
   alike, and the best of those is always on offer. It opens without a wait that a player would notice.
 - **Zuremal's par is 6,** in saved shifts too. An unlucky list can still put a par out of reach.
-- **A hint may show names from a sealed list.** That is what the star buys.
+- **A hint may show names from a sealed list.** That is what the star buys. Its numbers count listed
+  names, and on a sealed flight it says so. Taking one changes nothing in the notebook, which is free.
+- **A spelling** is any word that could be a name on the flight. It has the flight's lengths and letters,
+  its vowels and consonants take turns, and no consonant is the same as the consonant before it. The
+  notebook says so, and gives no verdict on any other word. A spelling fits a traveler if it would have
+  given every one of their answers.
+- **For each waiting traveler, the notebook shows** how many spellings fit, and each letter's count, or
+  its least and most. Only an unsettled tile can be pressed. Once the spellings all have one length, it
+  shows that, the notes on order for every sign so far, and a box of the possible letters for each
+  place. When eight or fewer fit, it lists them. Letters and spellings are in alphabetical order.
+- **Picking a spelling or a listed name letters it,** ready for Enter, and Backspace then rubs out its
+  last letter.
+- **A sign's worst case** is the most that it could leave for any one waiting traveler: spellings on a
+  sealed flight, and listed names on an open one. If it could neither rule out any of those nor meet
+  anyone, the line says that it would tell nothing, though it can still be held up, and counts. A sign
+  that would be refused gets only the complaint.
+- **On a phone** of 390 by 700, that line is in sight while a sign is typed, and doesn't move the keys.
+  Three travelers' notes fit a screen 320 pixels wide, and a screen reader gets all that they show.
+- **The notebook's tips fold away** once a sign has been held up on that flight, and can be opened again.
+- **Typing and holding up a sign are instant,** even on Vasiro after 100 signs.
 
 ## The rules, and what's proved
 
