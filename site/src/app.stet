@@ -32,13 +32,18 @@ view Page() {
   </div>
 }
 
-// A letter that's typed anywhere goes on the sign, so nobody has to click in the field first.
+// A letter or Backspace works on the sign from anywhere, so nobody has to click in the field first.
 fn type_on_sign(event: KeyEvent) {
   if event.in_text_field or event.ctrl or event.meta or event.alt { return }
-  if game.round.is_over() or event.key.size != 1 { return }
-  if event.key[0] is 'a'..='z' | 'A'..='Z' {
-    event.prevent_default()
+  if game.round.is_over() { return }
+  if event.key == "Backspace" and game.draft is not none {
+    game.rub_out()
+  } else if event.key.size == 1 and event.key[0] is 'a'..='z' | 'A'..='Z' {
     game.add_letter(event.key)
-    Window.focus("sign")
+  } else {
+    return
   }
+
+  event.prevent_default()
+  Window.focus("sign")
 }

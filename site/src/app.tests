@@ -78,6 +78,16 @@ test "typing goes on the sign wherever the focus is, but not from a dialog" {
   expect logged(tab) == ["1", "KIM", "4"]
 }
 
+test "Backspace doesn't start a blank sign, or rub out a letter from a dialog" {
+  tab = open_tab("/")
+  tab.press("backspace")
+  expect tab.is_visible("Hold it up") and not tab.is_focused("Your sign")
+  tab.click("MIRIK")
+  tab.click("How to play")
+  tab.press("backspace")
+  expect tab.value(css("#sign")) == "MIRIK"
+}
+
 test "the examples in the help have the answers that their words explain" {
   tab = open_tab("/")
   tab.click("How to play")

@@ -50,6 +50,16 @@ test "picking a name letters it, and Enter holds it up" {
   expect tab.texts(css(".bubble .headline")) == ["1"]
 }
 
+test "after a pick, Backspace rubs out one letter, and the rest can be typed and held up" {
+  tab = open_tab("/")
+  go_to(tab, "Selvadi")
+  tab.click("ARILI")
+  tab.press("backspace")
+  expect tab.value("Your sign") == "ARIL"
+  for key in ["backspace", "v", "enter"] { tab.press(key) }
+  expect tab.texts(css(".sign-log .lettered")) == ["ARIV"]
+}
+
 test "travelers who have answered alike share their names, and the forecast takes the worst" {
   tab = open_tab("/")
   go_to(tab, "Zuremal")
