@@ -32,11 +32,13 @@ pub fn Flight.run_of(self, letter: u8) -> Text {
   "{Char(letter)}".repeat(@longest)
 }
 
-// What the page tells the player of a flight's names: their length, their letters and their rhythm.
+// What the page tells the player of a flight's names: their length, their letters, their rhythm,
+// and that no consonant is the same as the consonant before it. A word like that is a spelling.
 pub spec fn Flight.could_have(self, name: [u8]) -> Bool {
   @shortest <= name.size <= @longest
     and (every letter in name { @consonants.has(letter) or @vowels.has(letter) })
-    and every at in 1..name.size { @vowels.has(name[at]) != @vowels.has(name[at - 1]) }
+    and (every at in 1..name.size { @vowels.has(name[at]) != @vowels.has(name[at - 1]) })
+    and every at in 2..name.size { @vowels.has(name[at]) or name[at] != name[at - 2] }
 }
 
 pub fn Flight.sounds_like_a_name(self, word: Str) -> Bool {
@@ -46,10 +48,12 @@ pub fn Flight.sounds_like_a_name(self, word: Str) -> Bool {
   for at, letter in word.bytes {
     if not @alphabet().has(letter) { return false }
     if at > 0 and @vowels.has(letter) == @vowels.has(word[at - 1]) { return false }
+    if at > 1 and not @vowels.has(letter) and letter == word[at - 2] { return false }
   }
 
   true
 }
 
-expect Flight.noon.sounds_like_a_name(each("MOKO", "ATEMO"))
+expect Flight.noon.sounds_like_a_name(each("MOKO", "ATEMO", "KOMOK"))
 expect not Flight.noon.sounds_like_a_name(each("MOK", "MOKOMO", "KKKKK", "MOAK", "MOLO"))
+expect not Flight.noon.sounds_like_a_name(each("KOKO", "AKEK", "MOTAT"))

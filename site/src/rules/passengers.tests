@@ -12,14 +12,20 @@ test "the travelers are different people" (shift: u16, flight: Flight) {
   expect wanted.size == flight.travelers and Set.of(wanted).size == wanted.size
 }
 
-// The page tells the player all three of these.
-test "names keep to their lengths and letters, and vowels alternate" (shift: u16, flight: Flight) {
+// The page tells the player all four of these.
+test "names keep to their lengths and letters, alternate and never stammer" (
+  shift: u16,
+  flight: Flight,
+) {
   for name in Passengers(shift, flight).list {
     expect flight.shortest <= name.size <= flight.longest
     expect name.bytes.all(letter => flight.alphabet().has(letter))
     for at in 1..name.size {
       expect flight.vowels.has(name[at]) != flight.vowels.has(name[at - 1])
     }
+
+    consonants = name.bytes.filter(letter => flight.consonants.has(letter))
+    for at in 1..consonants.size { expect consonants[at] != consonants[at - 1] }
   }
 }
 

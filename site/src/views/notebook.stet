@@ -15,7 +15,8 @@ pub view Notebook() {
   <h2>"Your notebook"</h2>
   <p class="intro">
     "The list is sealed. Names from {@flight.origin} have {@flight.shortest} to {@flight.longest} "
-    "letters, and their vowels and consonants take turns."
+    "letters. Their vowels and consonants take turns, and no consonant is the same as the "
+    "consonant before it."
   </p>
   <ol class="tricks">
     <li><b>"Length. "</b>"A blank sign needs one edit for each letter."</li>

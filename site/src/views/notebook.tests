@@ -42,6 +42,17 @@ test "a guess is checked against the answers, without giving the name away" {
   expect tab.count(css(".verdict")) == 0
 }
 
+test "the player is told that no consonant follows itself, and such a word gets no verdict" {
+  tab = open_tab("/")
+  go_to(tab, "Tomeka")
+  expect tab.has_text(css(".intro"), "no consonant is the same as the consonant before it")
+  hold_up(tab, "TOKO")
+  tab.type("Your sign", "NOKO")
+  expect tab.texts(css(".verdict")) == ["NOKO fits every answer so far."]
+  tab.type("Your sign", "KOKO")
+  expect tab.count(css(".verdict")) == 0
+}
+
 test "each of three travelers has their own notes" {
   tab = open_tab("/")
   go_to(tab, "Vasiro")
