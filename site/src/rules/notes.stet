@@ -1,0 +1,88 @@
+// Puts one traveler's answers together. Nothing here is told who they are, or which names are
+// listed.
+import ./clues { Clue, candidates, fits }
+import ./flights { Flight }
+import ./spellings { spellings }
+
+const most_shown = 8
+
+pub type Notes {
+  internal readonly flight: Flight,
+  internal readonly clues: List<Clue>,
+  pub readonly fitting: List<Text>,
+}
+  claim @fitting == candidates(spellings(@flight), @clues)
+
+internal fn Notes.new(flight: Flight, take clues: List<Clue>) -> Notes {
+  claim result.flight == flight and result.clues == clues
+
+  Notes { flight, fitting: candidates(spellings(flight), clues), clues }
+}
+
+// Whether this could be the traveler's name, for all that the player has been told.
+pub spec fn Notes.allows(self, word: [u8]) -> Bool {
+  @flight.could_have(word) and fits(word, @clues)
+}
+
+// The spellings that fit are just those that the answers allow, so their number is right too.
+pub proof fn just_what_fits(notes: Notes) {
+  claim every word: Text { notes.fitting.has(word) == notes.allows(word) }
+  claim notes.fitting.all_distinct(word => word) and notes.fitting.is_sorted()
+}
+
+// The spellings themselves, once there are few enough to choose from.
+pub fn Notes.shortlist(self) -> List<Text> {
+  claim if @fitting.size <= 8 { result == @fitting } else { result.is_empty() }
+
+  if @fitting.size <= most_shown { @fitting } else { [] }
+}
+
+// It's none until every spelling that fits has the same length.
+pub fn Notes.length(self) -> Int? {
+  claim every size: Int {
+    (result == size) == (not @fitting.is_empty() and every word in @fitting { word.size == size })
+  }
+
+  size = (try @fitting.first()).size
+  if @fitting.all(word => word.size == size) { size } else { none }
+}
+
+// How many times a name has some letter.
+pub data Count { least: Int, most: Int }
+
+pub fn Notes.count(self, letter: u8) -> Count {
+  require not @fitting.is_empty()
+  claim every word in @fitting {
+    result.least <= word.bytes.count(other => other == letter) <= result.most
+  }
+
+  claim any word in @fitting { word.bytes.count(other => other == letter) == result.least }
+  claim any word in @fitting { word.bytes.count(other => other == letter) == result.most }
+
+  counts = @fitting.map(word => word.bytes.count(other => other == letter))
+  (some(least), some(most)) = (counts.min(), counts.max()) else panic("no spelling fits")
+  Count { least, most }
+}
+
+// The letters that each place in the name could have. There are no places until the length is
+// settled.
+pub fn Notes.places(self) -> List<List<u8>> {
+  claim result.size == (@length() else 0)
+  claim every at, letters in result {
+    letters.is_sorted() and letters.all_distinct(letter => letter) and every letter: u8 {
+      letters.has(letter) == any word in @fitting { word[at] == letter }
+    }
+  }
+
+  length = @length() else return []
+  List.filled_by(length, at => letters_at(at, @fitting))
+}
+
+fn letters_at(at: Int, words: [Text]) -> List<u8> {
+  var seen = Set<u8>()
+  for word in words { seen.add(word[at]) }
+  var letters = List<u8>()
+  for letter in seen { letters.push(letter) }
+  letters.sort()
+  letters
+}
