@@ -1,6 +1,7 @@
 // The page's state, and everything that the player can do to it.
 import storage
 import ./rules/flights { Flight }
+import ./rules/notes { Notes }
 import ./rules/shift { Move, Shift, ShiftNumber, start_afresh }
 import ./rules/sign { Sign, longest_sign, read_sign }
 
@@ -11,6 +12,9 @@ pub live is_save_unreadable = @saved.is_unreadable
 pub var flight: Flight = @shift.latest_flight()
 pub live round = @shift.round(@flight)
 pub live hint = @round.hint(@flight)
+
+// The notes on each traveler. An open list has none.
+pub live notebook: List<Notes> = if @flight.access == :sealed { @round.notebook(@flight) } else { [] }
 
 // What's being lettered. It's none until the player starts, which isn't the same as a blank sign,
 // so pressing Enter twice doesn't hold one up by accident.

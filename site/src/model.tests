@@ -9,7 +9,24 @@ import ./rules/shift { Shift, ShiftNumber }
 
 with test_tabs
 
-data Model { list: List<Text>, wanted: List<Text>, signs: List<Text> = [] }
+data Model { flight: Flight, list: List<Text>, wanted: List<Text>, signs: List<Text> = [] }
+
+// Every word that goes on from this start by the rules that the notebook gives, in order.
+fn words_from(start: Text, flight: Flight) -> List<Text> {
+  kinds = start.bytes.map(letter => flight.vowels.has(letter))
+  consonants = start.bytes.filter(letter => flight.consonants.has(letter))
+  if start.size > flight.longest { return [] }
+  if kinds.ends_with([true, true]) or kinds.ends_with([false, false]) { return [] }
+  if consonants.last_items(2) is [one, other] and one == other { return [] }
+  longer = flight.alphabet().flat_map(letter => words_from("{start}{Char(letter)}", flight))
+  if start.size < flight.shortest { longer } else { List.filled(1, start) + longer }
+}
+
+// The spellings that would have answered every sign as this name did.
+fn Model.spellings(self, name: Str) -> List<Text> {
+  words_from("", @flight)
+    .filter(word => @signs.all(sign => distance(sign, word) == distance(sign, name)))
+}
 
 fn Model.waiting(self) -> List<Text> { @wanted.filter(name => not @signs.has(name)) }
 
@@ -72,18 +89,41 @@ fn expect_notes(tab: BrowserTab, model: Model) {
       continue
     }
 
-    expect tab.texts(css("{notes} .length")).join("")
-      == if model.signs.has("") { "{name.size} letters" } else { "" }
-    counts = tab.texts(css("{notes} .tile:disabled small"))
-    for at, letter in tab.texts(css("{notes} .tile:disabled b")) {
-      expect counts[at] == "×{name.bytes.count(other => other == letter[0])}"
+    words = model.spellings(name)
+    expect words.has(name)
+    expect tab.texts(css("{notes} .total")).map(total => total.cut(' ').0.replace(",", ""))
+      == ["{words.size}"]
+    expect tab.texts(css("{notes} .spelling")) == words.filter(_ => words.size <= 8)
+
+    alphabet = model.flight.alphabet()
+    counts = alphabet.map(letter => {
+      times = words.map(word => word.bytes.count(other => other == letter)).sorted()
+      (least, most) = (times[0], times[times.size - 1])
+      if least == most { "×{most}" } else { "{least}–{most}" }
+    })
+
+    expect tab.texts(css("{notes} .tile small")) == counts
+    expect tab.texts(css("{notes} .tile:disabled small")) == counts.filter(it => it.contains("×"))
+
+    if words.any(word => word.size != name.size) {
+      expect tab.count(css("{notes} :is(.length, .places, .orders li)")) == 0
+      continue
     }
 
-    for order in tab.texts(css("{notes} .orders li")) {
-      (verb, letters) = order.cut(' ')
-      expect (verb == "has") == has_in_order(name, (letters else "").replace("…", ""))
-    }
+    expect tab.texts(css("{notes} .length")) == ["{name.size} letters"]
+    expect tab.texts(css("{notes} .places b")) == List.filled_by(name.size, at => {
+      alphabet.filter(letter => words.any(word => word[at] == letter)).utf8_lossy()
+    })
+
+    expect tab.texts(css("{notes} .orders li")).map(order => order.replace("…", ""))
+      == model.signs.filter_map(sign => note_on_order(sign, name))
   }
+}
+
+fn note_on_order(sign: Str, name: Str) -> Text? {
+  if not (0 < sign.size < name.size) { return none }
+  if has_in_order(name, sign) { return "has {sign}" }
+  if Set.of(sign.bytes).size > 1 { "no {sign}" } else { none }
 }
 
 fn has_in_order(name: Str, letters: Str) -> Bool {
@@ -137,7 +177,7 @@ fn play_and_compare(number: ShiftNumber, chosen: Flight, steps: [Step]) {
   tab = open_shift(number)
   go_to(tab, chosen.origin)
   list = Shift(number).round(chosen).passengers.list
-  var model = Model { list, wanted: travelers_of(number, chosen) }
+  var model = Model { flight: chosen, list, wanted: travelers_of(number, chosen) }
   letters = chosen.alphabet().map(byte => "{Char(byte)}")
   for step in steps {
     sign: Text = match step {

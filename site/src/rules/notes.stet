@@ -2,6 +2,7 @@
 // listed.
 import ./clues { Clue, candidates, fits }
 import ./flights { Flight }
+import ./orders { Order, appear_in_order, order_in }
 import ./spellings { spellings }
 
 const most_shown = 8
@@ -85,4 +86,15 @@ fn letters_at(at: Int, words: [Text]) -> List<u8> {
   for letter in seen { letters.push(letter) }
   letters.sort()
   letters
+}
+
+// What each short sign says of the order of the letters, even one from before the length was
+// settled.
+pub fn Notes.orders(self) -> List<Order> {
+  claim every order in result {
+    every word in @fitting { appear_in_order(order.letters, word) == order.is_found }
+  }
+
+  length = @length() else return []
+  @clues.filter_map(clue => order_in(clue, length))
 }

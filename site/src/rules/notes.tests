@@ -30,3 +30,9 @@ test "eight spellings are listed, and nine aren't" {
   expect nine.fitting.size == 9 and nine.shortlist().is_empty()
   expect notes_on_moko(["TOKO", "OOOOO", "TMK"]).shortlist().size == 8
 }
+
+test "a short sign means nothing for the order until the length is settled, by whichever signs" {
+  expect notes_on_moko(["TM"]).orders().is_empty()
+  expect notes_on_moko(["TM", "MK"]).orders()
+    == [Order { letters: "TM", is_found: false }, Order { letters: "MK", is_found: true }]
+}

@@ -3,9 +3,9 @@ import ./clues { Clue, candidates, fits }
 import ./dispatch { Hint, advise, are_waiting }
 import ./distance { distance, fewest }
 import ./edits { zero_means_same }
-import ./facts { Fact, deduce, is_true }
 import ./flights { Flight }
 import ./hint { is_possible, largest_group, worst_case }
+import ./notes { Notes }
 import ./passengers { Passengers }
 import ./sign { Sign, is_sign }
 
@@ -141,15 +141,17 @@ pub fn Round.names_left(self, traveler: Int, turn: Int) -> Int {
   candidates(@passengers.list, @clues(traveler)[..turn + 1]).size
 }
 
-// What the notebook says of a traveler.
-pub fn Round.facts(self, traveler: Int, flight: Flight) -> List<Fact> {
-  require 0 <= traveler < @passengers.wanted.size
-  spec own_name = @passengers.wanted[traveler]
-  claim if flight.could_have(own_name) {
-    every fact in result { is_true(fact, own_name) }
+// The notes on each traveler, which are made from the flight and their answers alone.
+pub fn Round.notebook(self, flight: Flight) -> List<Notes> {
+  claim result.size == @passengers.wanted.size
+  claim every traveler, notes in result { notes.flight == flight and notes.clues == @clues(traveler) }
+
+  // A traveler's real name is never ruled out.
+  claim every traveler, name in @passengers.wanted {
+    if flight.could_have(name) { result[traveler].fitting.has(name) }
   }
 
-  deduce(@clues(traveler), flight.longest)
+  @travelers().map(traveler => Notes(flight, @clues(traveler)))
 }
 
 // The candidates of each traveler who is still waiting.

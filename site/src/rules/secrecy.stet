@@ -28,7 +28,7 @@ pub proof fn a_traveler_tells_only_the_number(
   claim one.has_met(traveler) == other.has_met(traveler)
   claim one.name_of(traveler) == other.name_of(traveler)
   claim one.candidates(traveler) == other.candidates(traveler)
-  claim one.facts(traveler, flight) == other.facts(traveler, flight)
+  claim one.notebook(flight)[traveler] == other.notebook(flight)[traveler]
   claim every turn in 0..one.clues(traveler).size {
     one.names_left(traveler, turn) == other.names_left(traveler, turn)
   }

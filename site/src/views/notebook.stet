@@ -3,7 +3,8 @@ import icons { Icon }
 import ../game
 import ../rules/clues { Clue, objection }
 import ../rules/distance { distance }
-import ../rules/facts { Fact }
+import ../rules/notes { Count, Notes }
+import ../rules/orders { Order }
 import ./cast { look_of }
 import ./people { Portrait }
 import ./words { sign_in_words }
@@ -29,33 +30,34 @@ pub view Notebook() {
       "Once you have the length, a short sign tells you if its letters come in that order."
     </li>
   </ol>
-  for traveler in game.round.travelers() { <Notes traveler={traveler}/> }
+  for traveler, notes in game.notebook key traveler { <Card traveler={traveler} notes={notes}/> }
 }
 
-view Notes(traveler: Int) {
+view Card(traveler: Int, notes: Notes) {
   live look = look_of(game.flight, traveler)
   live clues = game.round.clues(traveler)
-  live facts = game.round.facts(traveler, game.flight)
 
-  <section class="notes" aria-label={@look.label}>
+  <section class="notes" aria-label={@look.label} style.border-color={@look.coat}>
     <header>
       <Portrait look={@look}/>
       <h3>{@look.label}</h3>
       if game.round.name_of(traveler) is some(name) {
         <b class="met">{name}</b>
-      } else if length_in(@facts) is some(length) {
+      } else if notes.length() is some(length) {
         <span class="length">"{length} letters"</span>
       } else {
         <button type="button" class="link" on.click={game.suggest("")}>"Find the length"</button>
       }
     </header>
     if not game.round.has_met(traveler) {
-      <div class="tiles">
+      <div class="tiles" role="group" aria-label="Letters">
         for letter in game.flight.alphabet() {
-          <Tile letter={letter} count={count_in(@facts, letter)}/>
+          <Tile letter={letter} count={notes.count(letter)}/>
         }
       </div>
-      <Orders facts={@facts}/>
+      <Places places={notes.places()}/>
+      <Orders orders={notes.orders()}/>
+      <Spellings total={notes.fitting.size} shown={notes.shortlist()}/>
       if game.lettered is some(sign)
           and game.flight.sounds_like_a_name(sign)
           and not @clues.is_empty() {
@@ -65,48 +67,60 @@ view Notes(traveler: Int) {
   </section>
 }
 
-fn length_in(facts: [Fact]) -> Int? {
-  for fact in facts {
-    if fact is :length(length) { return length }
-  }
+view Tile(letter: u8, count: Count) {
+  live is_settled = count.least == count.most
+  live times = count.most.with_noun("time", "times")
 
-  none
-}
-
-fn count_in(facts: [Fact], letter: u8) -> Int? {
-  for fact in facts {
-    if fact is :count(counted, times) and counted == letter { return times }
-  }
-
-  none
-}
-
-view Tile(letter: u8, count: Int?) {
   <button
     type="button"
     class="plain tile"
-    class.absent={count == 0}
-    disabled={count is not none}
+    class.absent={count.most == 0}
+    aria-label="{Char(letter)}, {if @is_settled { "exactly" } else { "{count.least} to" }} {@times}"
+    disabled={@is_settled}
     on.click={game.suggest(game.flight.run_of(letter))}
   >
     <b>"{Char(letter)}"</b>
     <small>
-      if count is some(times) { "×{times}" } else { "?" }
+      if @is_settled { "×{count.most}" } else { "{count.least}–{count.most}" }
     </small>
   </button>
 }
 
-view Orders(facts: List<Fact>) {
-  <ul class="orders">
-    for at, fact in facts key at {
-      if fact is :order(letters, is_found) {
-        spaced = letters.chars.list().map(letter => "{letter}").join("…")
-        <li class.found={is_found}>
-          if is_found { "has {spaced}" } else { "no {spaced}" }
+view Places(places: List<List<u8>>) {
+  if not places.is_empty() {
+    <ol class="places" aria-label="Places in the name">
+      for at, letters in places key at {
+        <li class.settled={letters.size == 1}>
+          // A screen reader would say the letters as one word, so it gets them one by one.
+          <b aria-hidden="true">{letters.utf8_lossy()}</b>
+          <span class="sr-only">"Place {at + 1} is {spaced(letters, " or ")}"</span>
         </li>
       }
+    </ol>
+  }
+}
+
+fn spaced(letters: [u8], gap: Str) -> Text { letters.map(letter => "{Char(letter)}").join(gap) }
+
+view Orders(orders: List<Order>) {
+  <ul class="orders">
+    for order in orders key order.letters {
+      <li class.found={order.is_found}>
+        "{if order.is_found { "has" } else { "no" }} {spaced(order.letters, "…")}"
+      </li>
     }
   </ul>
+}
+
+view Spellings(total: Int, shown: List<Text>) {
+  <div class="spellings">
+    <p class="total">
+      "{total.with_commas()} {if total == 1 { "spelling fits" } else { "spellings fit" }}"
+    </p>
+    for word in shown {
+      <button type="button" class="plain spelling" on.click={game.suggest(word)}>{word}</button>
+    }
+  </div>
 }
 
 // Checks the sign that's being lettered against the answers, before it's spent.

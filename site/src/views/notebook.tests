@@ -1,8 +1,110 @@
 // In shift 1, the traveler from Tomeka is MOKO, and those from Vasiro are VIRIV, ALOS and RAVOS.
-import test_tabs { css, open_tab }
+import test_tabs { BrowserTab, css, open_blank_tab, open_tab }
 import ../helpers { go_to, hold_up, open_shift }
+import ../rules/shift { Shift }
 
 with test_tabs
+
+fn open_after(origin: Str, signs: [Str]) -> BrowserTab {
+  tab = open_tab("/")
+  go_to(tab, origin)
+  for sign in signs { hold_up(tab, sign) }
+  tab
+}
+
+// The words of all that matches, on one line.
+fn line(tab: BrowserTab, selector: Str) -> Text { tab.texts(css(selector)).join(" ") }
+
+test "before any sign, every spelling fits, and the tiles give each letter's least and most" {
+  tab = open_after("Tomeka", [])
+  expect line(tab, ".total") == "864 spellings fit"
+  expect line(tab, ".tile > *") == "A 0–3 E 0–3 K 0–2 M 0–2 N 0–2 O 0–3 T 0–2"
+  expect tab.count(css(".length, .places, .spelling, .tile:disabled")) == 0
+  go_to(tab, "Vasiro")
+  expect tab.texts(css(".total")) == List.filled(3, "2,808 spellings fit")
+  expect tab.count(css(".length, .places, .spelling, .tile:disabled")) == 0
+}
+
+test "two near misses leave one spelling, which can be picked, rubbed out and held up" {
+  tab = open_after("Tomeka", ["TOKO"])
+  expect line(tab, ".total") == "14 spellings fit" and tab.count(css(".length")) == 0
+  hold_up(tab, "NOKO")
+  expect line(tab, ".length, .total, .spelling") == "4 letters 1 spelling fits MOKO"
+  expect line(tab, ".places .settled b") == "M O K O" and tab.count(css(".tile:disabled")) == 7
+
+  tab.click("MOKO")
+  tab.press("backspace")
+  expect tab.value("Your sign") == "MOK"
+  tab.click("MOKO")
+  tab.press("enter")
+  expect tab.attribute(css(".board .stars"), "aria-label") == "3 of 3 stars"
+}
+
+test "one short sign can settle the length, counts and an order, and a reload shows the same" {
+  tab = open_after("Tomeka", ["MK"])
+  for _ in 0..2 {
+    expect line(tab, ".length, .total, .spelling") == "4 letters 18 spellings fit"
+    expect line(tab, ".tile > *") == "A 0–2 E 0–2 K ×1 M ×1 N ×0 O 0–2 T ×0"
+    expect line(tab, ".places b") == "AEMO AEMO AEKO AEKO" and tab.count(css(".settled")) == 0
+    expect line(tab, ".orders li") == "has M…K"
+    tab.reload()
+  }
+}
+
+test "a count that follows from other answers can't be pressed, and unlisted spellings are shown" {
+  tab = open_after("Tomeka", ["", "OOOOO"])
+  expect line(tab, ".total") == "24 spellings fit"
+  expect line(tab, ".tile:disabled > *") == "A ×0 E ×0 O ×2"
+  for sign in ["KKKKK", "MMMMM"] { hold_up(tab, sign) }
+  expect line(tab, ".spelling") == "KOMO MOKO OKOM OMOK"
+  expect not Shift(1).round(:noon).passengers.list.has("OKOM")
+}
+
+test "eight spellings are shown and nine aren't, with no boxes while their lengths differ" {
+  tab = open_after("Tomeka", ["TOKO", "OOOOO"])
+  expect line(tab, ".total, .spelling") == "9 spellings fit"
+  hold_up(tab, "TMK")
+  expect line(tab, ".spelling") == "ATOKO ETOKO MOKO NOKO TOKOM TOKON TOKOT TONO"
+  expect tab.count(css(".length, .places, .orders li")) == 0
+}
+
+const vasiro_signs: [Str] = ["", "AAAAAA", "IIIIII", "LLLLLL", "RRRRRR", "SSSSSS", "VA"]
+
+test "each of three travelers has their own spellings, until they're met" {
+  tab = open_after("Vasiro", vasiro_signs)
+  expect line(tab, "[aria-label='Sun hat'] .spelling")
+    == "IRIVO IROVI IVIRO IVORI ORIVI OVIRI VIRIV"
+  expect line(tab, "[aria-label='Sun hat'] .tile:enabled > *") == "O 0–1 V 1–2"
+  expect line(tab, "[aria-label='Beard'] .spelling") == "ALOS ASOL"
+  expect line(tab, "[aria-label='Beard'] .places b") == "A LS O LS"
+  expect line(tab, "[aria-label='Beard'] .settled b") == "A O"
+  expect line(tab, "[aria-label='Headphones'] .spellings > *") == "10 spellings fit"
+
+  hold_up(tab, "VIRIV")
+  expect line(tab, "[aria-label='Sun hat'] :is(h3, .met)") == "Sun hat VIRIV"
+  expect tab.count(css("[aria-label='Sun hat'] > :not(header)")) == 0
+  expect line(tab, "[aria-label='Beard'] .spelling") == "ALOS ASOL"
+  expect line(tab, "[aria-label='Headphones'] .spelling") == "ORASO OROSA OSARO OSORA RAVOS SAVOR"
+}
+
+test "a screen reader gets each tile's count and each place's letters in words" {
+  tab = open_after("Vasiro", vasiro_signs)
+  for label in ["I, exactly 2 times", "O, 0 to 1 time", "V, 1 to 2 times"] {
+    expect tab.count(css("[aria-label='Sun hat'] [aria-label='{label}']")) == 1
+  }
+
+  expect tab.texts(css("[aria-label='Beard'] .places li > :not([aria-hidden])"))
+    == ["Place 1 is A", "Place 2 is L or S", "Place 3 is O", "Place 4 is L or S"]
+}
+
+test "a save from before the notebook had spellings opens with them" {
+  tab = open_blank_tab()
+  moves = [`{"hold_up":"TOKO"}`, `"take_hint"`, `{"hold_up":"NOKO"}`]
+  log = moves.map(move => "\{\"flight\":\"noon\",\"move\":{move}}").join(",")
+  tab.store(:local, "shift", "\{\"number\":1,\"log\":[{log}]}")
+  tab.visit("/")
+  expect line(tab, ".total, .spelling") == "1 spelling fits MOKO"
+}
 
 test "nonsense signs fill in the length, the letters and their order" {
   tab = open_tab("/")
@@ -19,11 +121,11 @@ test "nonsense signs fill in the length, the letters and their order" {
   }
 
   expect tab.texts(css(".tile b")) == ["A", "E", "K", "M", "N", "O", "T"]
-  expect tab.texts(css(".tile small")) == ["×0", "?", "×1", "?", "?", "×2", "?"]
+  expect tab.texts(css(".tile small")) == ["×0", "×0", "×1", "0–1", "0–1", "×2", "0–1"]
 
   for sign in ["OKO", "KM", "TOKO"] { hold_up(tab, sign) }
   expect tab.texts(css(".orders li")) == ["has O…K…O", "no K…M"]
-  expect not tab.screen().contains("MOKO")
+  expect line(tab, ".spelling") == "MOKO NOKO"
 }
 
 test "a guess is checked against the answers, without giving the name away" {
