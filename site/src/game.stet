@@ -1,6 +1,7 @@
 // The page's state, and everything that the player can do to it.
 import storage
 import ./rules/flights { Flight }
+import ./rules/forecast { Forecast }
 import ./rules/notes { Notes }
 import ./rules/shift { Move, Shift, ShiftNumber, start_afresh }
 import ./rules/sign { Sign, longest_sign, read_sign }
@@ -32,6 +33,10 @@ pub live complaint: Text? = if @draft is none {
 } else {
   "A sign takes up to {longest_sign} letters, from A to Z."
 }
+
+// A sign that would be refused has only its complaint.
+pub live forecast: Forecast? =
+  if @complaint is none { @round.forecast(try @lettered, @flight, @notebook) } else { none }
 
 pub fn go_to(chosen: Flight) {
   if chosen == @flight { return }

@@ -1,4 +1,4 @@
-import test_tabs { BrowserTab, css, open_blank_tab }
+import test_tabs { BrowserTab, css, open_blank_tab, open_tab }
 
 pub fn hold_up(tab: BrowserTab, sign: Str) {
   if sign.is_empty() { tab.click("Blank") } else { tab.type("Your sign", sign) }
@@ -9,6 +9,17 @@ pub fn hold_up(tab: BrowserTab, sign: Str) {
 pub fn logged(tab: BrowserTab) -> List<Text> { tab.texts(css(".sign-log tbody td")) }
 
 pub fn go_to(tab: BrowserTab, origin: Str) { tab.click(css(".board .origin", text: origin)) }
+
+// Opens shift 1 at this flight, and holds up these signs.
+pub fn open_after(origin: Str, signs: [Str]) -> BrowserTab {
+  tab = open_tab("/")
+  go_to(tab, origin)
+  for sign in signs { hold_up(tab, sign) }
+  tab
+}
+
+// The words of all that matches, on one line.
+pub fn line(tab: BrowserTab, selector: Str) -> Text { tab.texts(css(selector)).join(" ") }
 
 pub fn open_shift(number: Int) -> BrowserTab {
   tab = open_blank_tab(browser: "shift {number}")

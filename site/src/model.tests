@@ -37,13 +37,34 @@ fn Model.fitting(self, name: Str, turns: Int) -> List<Text> {
 
 fn Model.crowds(self) -> List<List<Text>> { @waiting().map(name => @fitting(name, @signs.size)) }
 
-fn Model.most_left(self, sign: Str) -> Int {
+fn Model.most_left(self, sign: Str) -> Int { most_alike(sign, @crowds()) }
+
+fn most_alike(sign: Str, crowds: [List<Text>]) -> Int {
   var tally = Map<(Int, Int), Int>()
-  for at, crowd in @crowds() {
+  for at, crowd in crowds {
     for name in crowd { tally.get_or_insert((at, distance(sign, name)), 0) += 1 }
   }
 
   tally.values().max() else 0
+}
+
+// Letters a listed name, which is left in the field, and reads the line above it.
+fn expect_forecast(tab: BrowserTab, model: Model) {
+  (draft, is_open) = (model.list[0], model.flight.access == :open)
+  crowds = if is_open { model.crowds() } else { model.waiting().map(name => model.spellings(name)) }
+  is_useless = crowds.all(crowd => not crowd.has(draft) and most_alike(draft, [crowd]) == crowd.size)
+  most = most_alike(draft, crowds)
+  noun = if is_open { "name" } else { "spelling" }
+  whose = if crowds.size > 1 { " for one traveler" } else { "" }
+
+  tab.type("Your sign", draft)
+  expect tab.texts(css(".forecast")).join("") == if model.signs.has(draft) {
+    ""
+  } else if is_useless {
+    "This sign would tell nothing."
+  } else {
+    "At worst, it leaves {most.with_commas()} {noun}{if most > 1 { "s" } else { "" }}{whose}."
+  }
 }
 
 fn expect_log(tab: BrowserTab, model: Model) {
@@ -72,9 +93,7 @@ fn expect_list(tab: BrowserTab, model: Model) {
   expect tab.texts(css(".sheet .met")).sorted()
     == model.wanted.filter(name => model.signs.has(name)).sorted()
 
-  draft = model.list[0]
-  tab.type("Your sign", draft)
-  expect tab.texts(css(".forecast b")) == [model.most_left(draft).with_noun("name", "names")]
+  draft = tab.value("Your sign")
   for name in model.waiting() {
     expect tab.attribute(css(".sheet .possible", text: name), "aria-description")
       == "would answer {distance(draft, name)}"
@@ -195,6 +214,7 @@ fn play_and_compare(number: ShiftNumber, chosen: Flight, steps: [Step]) {
     expect_bubbles(tab, model, sign)
     if model.waiting().is_empty() { break }
     expect_log(tab, model)
+    expect_forecast(tab, model)
     if chosen.access == :open { expect_list(tab, model) } else { expect_notes(tab, model) }
   }
 

@@ -4,6 +4,7 @@ import ./dispatch { Hint, advise, are_waiting }
 import ./distance { distance, fewest }
 import ./edits { zero_means_same }
 import ./flights { Flight }
+import ./forecast { Forecast, forecast }
 import ./hint { is_possible, largest_group, worst_case }
 import ./notes { Notes }
 import ./passengers { Passengers }
@@ -170,6 +171,19 @@ pub fn Round.crowds(self) -> List<List<Text>> {
   claim are_waiting(result, @signs)
 
   @waiting().map(traveler => @candidates(traveler))
+}
+
+// What a sign could do. On a sealed flight that's read from the notebook, and never from the list.
+pub fn Round.forecast(self, sign: Text, flight: Flight, notebook: [Notes]) -> Forecast {
+  require flight.access == :open or notebook.size == @passengers.wanted.size
+  claim if flight.access == :open {
+    result == forecast(sign, @crowds())
+  } else {
+    result == forecast(sign, @waiting().map(traveler => notebook[traveler].fitting))
+  }
+
+  if flight.access == :open { return forecast(sign, @crowds()) }
+  forecast(sign, @waiting().map(traveler => notebook[traveler].fitting))
 }
 
 // The hint that the page shows. It lasts until the next sign is held up.

@@ -31,5 +31,14 @@
 .keys .end { margin-inline-start: auto }
 .keys .end > :global(button) { height: 2.5rem }
 
-.complaint { margin: 0; color: #ffab9e }
-.complaint:empty { position: absolute }
+.outlook { display: grid; align-items: end; margin-block: -0.45rem -0.35rem; font-size: 0.9rem; line-height: 1.25 }
+.outlook > p, .outlook::before { grid-area: 1 / 1; max-width: none; margin: 0 }
+
+/* This keeps room for the longest line at any width, so that typing never moves the keys. */
+.outlook::before {
+  content: "At worst, it leaves 8,888\a0spellings for one traveler.\a0\a0\a0";
+  visibility: hidden;
+}
+
+.forecast b { color: var(--yellow); white-space: nowrap }
+.complaint { color: #ffab9e }

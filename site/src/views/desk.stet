@@ -6,11 +6,15 @@ import ./radio { Radio }
 
 pub view Desk() {
   <form class="desk" on.submit={game.hold_up()}>
+    <div class="outlook">
+      <p id="forecast" class="forecast" aria-live="polite" aria-atomic="true"><ForecastWords/></p>
+      <p id="complaint" class="complaint" role="alert">{game.complaint else ""}</p>
+    </div>
     <div class="lettering">
       <input
         id="sign"
         aria-label="Your sign"
-        aria-describedby="complaint"
+        aria-describedby="forecast complaint"
         placeholder={if game.draft is none { "Letter a sign" } else { "Blank" }}
         maxlength={longest_sign}
         autocomplete="off"
@@ -35,6 +39,20 @@ pub view Desk() {
       <button type="button" on.click={game.letter("")}>"Blank"</button>
       <span class="end"><Radio/></span>
     </div>
-    <p id="complaint" class="complaint" role="alert">{game.complaint else ""}</p>
   </form>
+}
+
+view ForecastWords() {
+  live noun = if game.flight.access == :open { "name" } else { "spelling" }
+
+  forecast = game.forecast else return
+
+  match forecast {
+    :tells_nothing => "This sign would tell nothing."
+    :leaves_at_most(most) => {
+      "At worst, it leaves "
+      <b>"{most.with_commas()} {@noun}{if most == 1 { "" } else { "s" }}"</b>
+      if game.round.waiting().size > 1 { " for one traveler." } else { "." }
+    }
+  }
 }

@@ -22,12 +22,13 @@ table Twin | flight: Flight | shift: Int | signs: Str {
 // Words are quick to read. Attributes take a call each, and styles need Chromium as well.
 type Aspect = words | attributes | styles
 
-// This leaves out an open list, which two shifts never share. test/twins.py compares two rounds on
-// one list.
+// This leaves out an open list, which two shifts never share, and the worst case that's counted on
+// it. test/twins.py compares two rounds on one list.
 fn drawn(tab: BrowserTab, aspect: Aspect) -> List<Text> {
+  from_list =
+    ":has(.sheet), .sheet, .sheet *, .gate:has(.sheet) :is(:has(.forecast), .forecast, .forecast *)"
   match aspect {
-    :words =>
-      tab.texts(css(".page *:not(input, :has(.sheet), .sheet, .sheet *, .forecast, .forecast *)"))
+    :words => tab.texts(css(".page *:not(input, {from_list})"))
     :attributes =>
       attributes_in(tab, ".page", ["class", "transform", "d", "x", "width", "fill", "aria-label"])
     :styles => attributes_in(tab, ".page", ["style"])

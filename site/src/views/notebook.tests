@@ -1,19 +1,9 @@
 // In shift 1, the traveler from Tomeka is MOKO, and those from Vasiro are VIRIV, ALOS and RAVOS.
-import test_tabs { BrowserTab, css, open_blank_tab, open_tab }
-import ../helpers { go_to, hold_up, open_shift }
+import test_tabs { css, open_blank_tab, open_tab }
+import ../helpers { go_to, hold_up, line, open_after, open_shift }
 import ../rules/shift { Shift }
 
 with test_tabs
-
-fn open_after(origin: Str, signs: [Str]) -> BrowserTab {
-  tab = open_tab("/")
-  go_to(tab, origin)
-  for sign in signs { hold_up(tab, sign) }
-  tab
-}
-
-// The words of all that matches, on one line.
-fn line(tab: BrowserTab, selector: Str) -> Text { tab.texts(css(selector)).join(" ") }
 
 test "before any sign, every spelling fits, and the tiles give each letter's least and most" {
   tab = open_after("Tomeka", [])

@@ -1,5 +1,4 @@
-.forecast { min-height: 2lh; margin: 0; color: var(--faint-ink); font-size: 0.92rem }
-.forecast b { color: var(--red-ink); white-space: nowrap }
+.guide { min-height: 2lh; margin: 0; color: var(--faint-ink); font-size: 0.92rem }
 
 .sheet {
   --step: 1.85rem;

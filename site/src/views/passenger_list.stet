@@ -1,6 +1,5 @@
 // An open passenger list. While a sign is being lettered, it shows how that would sort the names.
 import ../game
-import ../rules/hint { worst_case }
 import ./cast { look_of }
 import ./people { Portrait }
 import ./sheet { Label, Place, Sheet }
@@ -9,11 +8,9 @@ pub view PassengerList() {
   live sheet = Sheet(game.round, game.lettered)
 
   <h2>"Passenger list"</h2>
-  <p class="forecast">
-    if game.lettered is some(sign) {
-      "Sorted by the answer each would give. At worst, this sign leaves "
-      <b>{worst_case(sign, game.round.crowds()).with_noun("name", "names")}</b>
-      if game.round.waiting().size > 1 { " for one traveler." } else { "." }
+  <p class="guide">
+    if game.lettered is not none {
+      "Sorted by the answer each would give."
     } else {
       "Start a sign, or pick a name, to see how it would split the list."
     }

@@ -1,0 +1,69 @@
+import test_tabs { BrowserTab, css }
+import ../helpers { hold_up, line, open_after }
+
+with test_tabs
+
+const tells_nothing = "This sign would tell nothing."
+
+fn forecast_for(tab: BrowserTab, sign: Str) -> Text {
+  if sign.is_empty() { tab.click("Blank") } else { tab.type("Your sign", sign) }
+  line(tab, ".forecast")
+}
+
+test "on a sealed flight, a sign's worst case counts spellings" {
+  tab = open_after("Tomeka", [])
+  expect line(tab, ".forecast") == ""
+  expect forecast_for(tab, "") == "At worst, it leaves 648 spellings."
+  expect forecast_for(tab, "NOKON") == "At worst, it leaves 338 spellings."
+  expect forecast_for(tab, "XXXXX") == tells_nothing
+}
+
+test "on an open flight, a sign's worst case counts listed names" {
+  tab = open_after("Selvadi", [])
+  expect forecast_for(tab, "RESAD") == "At worst, it leaves 16 names."
+  expect forecast_for(tab, "XXXXXX") == tells_nothing
+}
+
+test "a sign that would tell nothing still counts, and one that would be refused has no worst case" {
+  tab = open_after("Tomeka", ["", "OOOOO"])
+  expect forecast_for(tab, "AAAAA") == tells_nothing
+  tab.press("enter")
+  expect line(tab, ".tally b, .total") == "3 signs 24 spellings fit"
+
+  for sign in ["KKKKK", "MMMMM"] { hold_up(tab, sign) }
+  expect forecast_for(tab, "KOMO") == "At worst, it leaves 3 spellings."
+  expect forecast_for(tab, "KM") == "At worst, it leaves 2 spellings."
+  expect forecast_for(tab, "OOOOO") == "" and tab.is_visible("You've already held that one up.")
+  expect forecast_for(tab, "R2") == ""
+  expect tab.is_visible("A sign takes up to 10 letters, from A to Z.")
+}
+
+test "a repeat has no worst case on an open list either" {
+  tab = open_after("Korima", ["KIM"])
+  expect forecast_for(tab, "KIM") == "" and not tab.has_text(css("body"), "At worst")
+}
+
+test "the last spelling rules nothing out, but is worth holding up" {
+  tab = open_after("Tomeka", ["TOKO", "NOKO"])
+  expect forecast_for(tab, "MOKO") == "At worst, it leaves 1 spelling."
+  expect forecast_for(tab, "KOMO") == tells_nothing
+}
+
+test "with three travelers, the worst case is the most for any one who's still waiting" {
+  tab = open_after("Vasiro", ["", "AAAAAA", "IIIIII", "LLLLLL", "RRRRRR", "SSSSSS", "VA"])
+  expect forecast_for(tab, "VVVVVV") == "At worst, it leaves 6 spellings for one traveler."
+  expect forecast_for(tab, "ALOS") == "At worst, it leaves 5 spellings for one traveler."
+  hold_up(tab, "VIRIV")
+  expect forecast_for(tab, "ALOS") == "At worst, it leaves 3 spellings for one traveler."
+}
+
+test "after a blank, no tile that can be pressed would tell nothing" {
+  tab = open_after(each("Tomeka", "Vasiro"), [""])
+  while tab.texts(css(".notes:last-of-type .tile:enabled b")).first() is some(letter) {
+    tab.click(css(".notes:last-of-type .tile b", text: letter))
+    expect line(tab, ".forecast").starts_with("At worst")
+    tab.press("enter")
+  }
+
+  expect tab.count(css(".notes:last-of-type .tile:disabled")) == 7
+}
