@@ -19,6 +19,9 @@
 
 html, body { background: var(--hall) }
 
+/* When typing scrolls the sign's field back into sight, this leaves room for the line above it. */
+html:has(#sign:focus) { scroll-padding-top: 4rem }
+
 .page {
   max-width: 76rem;
   margin-inline: auto;

@@ -1,6 +1,7 @@
 // What a player can see on a small screen. These need layout, so they run in Chromium.
 import test_tabs { BoundingBox, BrowserTab, css, open_tab, wait }
-import ./helpers { ask_to_start, go_to, hold_up }
+import ./rules/flights { Flight }
+import ./helpers { ask_to_start, go_to, hold_up, line, open_after, open_shift }
 
 with test_tabs
 
@@ -108,4 +109,77 @@ test "on any screen, the question before clearing a shift is all in sight" {
   window = BoundingBox { x: 0.0, y: 0.0, width: F64(width), height: F64(height) }
   expect tab.bounding_boxes(css("[role=alertdialog], [role=alertdialog] *"))
     .all(part => is_level_with(part, window))
+}
+
+fn is_in_sight(tab: BrowserTab, selector: Str) -> Bool {
+  phone = BoundingBox { x: 0.0, y: 0.0, width: 390.0, height: 700.0 }
+  is_level_with(tab.bounding_box(css(selector)), phone)
+}
+
+test "on a phone, the field and the worst case are seen together, and the keys stay put" {
+  tab = open_after("Selvadi", [])
+  tab.resize(390, 700)
+  keys = tab.bounding_boxes(css(".keys button"))
+  for key in "resad".chars { tab.press("{key}") }
+  expect line(tab, ".forecast b") == "16 names"
+  expect is_in_sight(tab, ".forecast")
+    and is_in_sight(tab, "#sign")
+    and is_in_sight(tab, ".key:first-child")
+  expect tab.bounding_boxes(css(".keys button")) == keys
+}
+
+test "on any flight, no worst case or complaint moves the keys, however narrow the screen" {
+  set_time_limit(120s)
+  tab = open_tab("/")
+  tab.resize(each(320, 345, 390), 700)
+  for flight in Flight.all {
+    go_to(tab, flight.origin)
+    tab.focus("Your sign")
+    keys = tab.bounding_boxes(css(".keys button"))
+    for sign in ["X", "A", "XXXXXXXXXX", "XXXXXXXXXA", "R2"] {
+      tab.type("Your sign", sign)
+      expect is_in_sight(tab, ".outlook") and is_in_sight(tab, "#sign")
+      expect tab.bounding_boxes(css(".keys button")) == keys
+    }
+  }
+}
+
+test "typing while the phone is scrolled down to the notes brings the worst case into sight" {
+  tab = open_after("Vasiro", ["", "VA"])
+  tab.resize(390, 700)
+  tab.focus("Your sign")
+  tab.scroll_by(css("html"), 0, each(640, 900))
+  wait(1s)
+  expect not is_in_sight(tab, "#sign")
+  tab.press("a")
+  wait(1s)
+  expect is_in_sight(tab, ".forecast") and is_in_sight(tab, "#sign")
+  words = tab.bounding_box(css(".forecast"))
+  expect words.y + words.height <= tab.bounding_box(css("#sign")).y
+}
+
+test "the worst case stays in sight of the keys when the field is scrolled away" {
+  tab = open_after("Vasiro", ["", "VA"])
+  tab.resize(390, 700)
+  tab.click("A")
+  tab.scroll_by(css("html"), 0, tab.bounding_box("V").y - 25.0)
+  wait(1s)
+  keys = tab.bounding_boxes(css(".keys button"))
+  tab.click("V")
+  expect tab.value("Your sign") == "AV" and tab.bounding_boxes(css(".keys button")) == keys
+  expect is_in_sight(tab, ".forecast") and not is_in_sight(tab, "#sign")
+}
+
+// In shift 293, SIVILO has six places, and a blank leaves each with all seven letters.
+test "three travelers' notes fit a screen 320 pixels wide, at their fullest" {
+  set_time_limit(120s)
+  tab = open_shift(each(1, 293))
+  tab.resize(320, 640)
+  go_to(tab, "Vasiro")
+  for sign in ["", "WWWWA", "AAAAAA", "IIIIII", "LLLLLL", "RRRRRR", "SSSSSS", "VA"] {
+    hold_up(tab, sign)
+    for part in ["html", ".notes", ".tile", ".places li", ".spellings"] {
+      expect not tab.overflows_horizontally(css(part))
+    }
+  }
 }

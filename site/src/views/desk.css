@@ -1,4 +1,4 @@
-.desk { display: grid; gap: 0.6rem; max-width: none }
+.desk { display: flex; flex-direction: column; gap: 0.6rem; min-width: 0; max-width: none }
 
 .lettering { display: flex; gap: 0.6rem }
 
@@ -31,8 +31,21 @@
 .keys .end { margin-inline-start: auto }
 .keys .end > :global(button) { height: 2.5rem }
 
-.outlook { display: grid; align-items: end; margin-block: -0.45rem -0.35rem; font-size: 0.9rem; line-height: 1.25 }
+/* It stays in sight for as long as the keys do, even if the field has been scrolled away. */
+.outlook {
+  position: sticky;
+  top: 0;
+  z-index: 1;
+  display: grid;
+  align-items: end;
+  margin-block: -0.45rem -0.35rem;
+  font-size: 0.9rem;
+  line-height: 1.25;
+  pointer-events: none;
+}
+
 .outlook > p, .outlook::before { grid-area: 1 / 1; max-width: none; margin: 0 }
+.outlook > p { background: var(--hall) }
 
 /* This keeps room for the longest line at any width, so that typing never moves the keys. */
 .outlook::before {
