@@ -1,5 +1,8 @@
 .intro { margin: 0; color: var(--faint-ink); font-size: 0.92rem }
 
+.tips { margin: 0; padding: 0; border: 0 }
+.tips summary { margin: 0; padding-block: 0.15rem; font-size: 0.92rem }
+
 .tricks { margin: 0; padding-inline-start: 1.2rem; font-size: 0.88rem }
 .tricks li { margin: 0 }
 

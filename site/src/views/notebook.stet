@@ -19,17 +19,20 @@ pub view Notebook() {
     "letters. Their vowels and consonants take turns, and no consonant is the same as the "
     "consonant before it."
   </p>
-  <ol class="tricks">
-    <li><b>"Length. "</b>"A blank sign needs one edit for each letter."</li>
-    <li>
-      <b>"Letters. "</b>
-      "{@run} needs {@run.size} edits, less one for each A. Press a tile to try it."
-    </li>
-    <li>
-      <b>"Order. "</b>
-      "Once you have the length, a short sign tells you if its letters come in that order."
-    </li>
-  </ol>
+  <details class="tips" open={game.round.signs.is_empty()}>
+    <summary>"Tips"</summary>
+    <ol class="tricks">
+      <li><b>"Length. "</b>"A blank sign needs one edit for each letter."</li>
+      <li>
+        <b>"Letters. "</b>
+        "{@run} needs {@run.size} edits, less one for each A. Press a tile to try it."
+      </li>
+      <li>
+        <b>"Order. "</b>
+        "Once you have the length, a short sign tells you if its letters come in that order."
+      </li>
+    </ol>
+  </details>
   for traveler, notes in game.notebook key traveler { <Card traveler={traveler} notes={notes}/> }
 }
 

@@ -202,3 +202,35 @@ test "a run that's one letter short of the flight's longest name counts nothing"
   hold_up(tab, "IIIIII")
   expect tab.texts(css(".tile:disabled small")) == ["×0", "×2", "×1"]
 }
+
+const first_tip = "Length. A blank sign needs one edit for each letter."
+
+test "the tips fold away after a flight's first sign, and stay open if they're opened again" {
+  tab = open_after("Tomeka", [])
+  tab.click(css("#hint"))
+  tab.click("Close")
+  expect tab.is_visible(first_tip)
+  hold_up(tab, "TOKO")
+  expect not tab.is_visible(first_tip)
+  tab.reload()
+  expect not tab.is_visible(first_tip)
+
+  tab.click("Tips")
+  hold_up(tab, "NOKO")
+  expect tab.is_visible(first_tip)
+  go_to(tab, "Vasiro")
+  expect tab.is_visible(first_tip)
+  go_to(tab, "Tomeka")
+  expect not tab.is_visible(first_tip)
+}
+
+test "tips that were closed and opened by hand still fold at the first sign" {
+  tab = open_after("Tomeka", [])
+  tab.click("Tips")
+  tab.type("Your sign", "TOKO")
+  expect not tab.is_visible(first_tip)
+  tab.click("Tips")
+  expect tab.is_visible(first_tip)
+  tab.click("Hold it up")
+  expect not tab.is_visible(first_tip)
+}

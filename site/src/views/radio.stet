@@ -44,6 +44,12 @@ pub view Radio() {
         "Dispatch has the list, but can't see who's waiting. Of the signs on offer, none leaves "
         "fewer names if the answer goes against you."
       </p>
+      if game.flight.access == :sealed {
+        <p>
+          "These numbers count names on the sealed list. Your notebook counts every spelling, listed "
+          "or not, so its numbers may be larger."
+        </p>
+      }
       <Offers hint={hint}/>
       <footer>
         <button type="button" on.click={@is_open = false}>"Close"</button>

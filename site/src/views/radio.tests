@@ -1,5 +1,5 @@
 import test_tabs { BrowserTab, css, open_tab, wait }
-import ../helpers { go_to, hold_up, logged }
+import ../helpers { go_to, hold_up, line, logged, open_after }
 
 with test_tabs
 
@@ -46,6 +46,21 @@ test "a first hint finds the best name on the whole list, whether that's open or
   tab = open_tab("/")
   go_to(tab, origin)
   expect_advice(tab, name, worst_case, rows)
+}
+
+const counts_names = "These numbers count names on the sealed list."
+
+test "on a sealed flight, a hint says that it counts names, and leaves the notebook as it was" {
+  tab = open_after("Tomeka", [])
+  notes = line(tab, ".clipboard")
+  expect_advice(tab, "NOKON", 69, 5)
+  expect tab.has_text(css("dialog"), counts_names)
+  tab.click("Close")
+  expect line(tab, ".clipboard") == notes and line(tab, ".total") == "864 spellings fit"
+
+  go_to(tab, "Selvadi")
+  expect_advice(tab, "RESAD", 16, 5)
+  expect not tab.has_text(css("dialog"), counts_names)
 }
 
 test "a later hint finds the best of the names that fit any of three travelers" {
