@@ -15,7 +15,20 @@ pub live round = @shift.round(@flight)
 pub live hint = @round.hint(@flight)
 
 // The notes on each traveler. An open list has none.
-pub live notebook: List<Notes> = if @flight.access == :sealed { @round.notebook(@flight) } else { [] }
+pub live notebook: List<Notes> = if @flight.access == :sealed {
+  @round.notebook(@flight, @earlier_notes.get(@flight) else [])
+} else {
+  []
+}
+
+// Each flight's latest notes are kept, so that a new sign is the only one left to work through.
+var earlier_notes = Map<Flight, List<Notes>>()
+
+task keep_notes {
+  restart on @notebook
+
+  @earlier_notes[@flight] = @notebook
+}
 
 // What's being lettered. It's none until the player starts, which isn't the same as a blank sign,
 // so pressing Enter twice doesn't hold one up by accident.

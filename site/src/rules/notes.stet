@@ -14,10 +14,19 @@ pub type Notes {
 }
   claim @fitting == candidates(spellings(@flight), @clues)
 
-internal fn Notes.new(flight: Flight, take clues: List<Clue>) -> Notes {
+// Sifting Vasiro's spellings by 100 answers takes too long to do at every sign. So this goes on
+// from any earlier notes whose answers these begin with. Which ones it's given can't change the
+// result.
+internal fn Notes.new(flight: Flight, take clues: List<Clue>, earlier: [Notes]) -> Notes {
   claim result.flight == flight and result.clues == clues
 
-  Notes { flight, fitting: candidates(spellings(flight), clues), clues }
+  usable = earlier.filter(notes => notes.flight == flight and clues.starts_with(notes.clues))
+  fitting = match usable.max_by(notes => notes.clues.size) {
+    some(notes) => candidates(notes.fitting, clues[notes.clues.size..])
+    none => candidates(spellings(flight), clues)
+  }
+
+  Notes { flight, clues, fitting }
 }
 
 // Whether this could be the traveler's name, for all that the player has been told.

@@ -142,8 +142,9 @@ pub fn Round.names_left(self, traveler: Int, turn: Int) -> Int {
   candidates(@passengers.list, @clues(traveler)[..turn + 1]).size
 }
 
-// The notes on each traveler, which are made from the flight and their answers alone.
-pub fn Round.notebook(self, flight: Flight) -> List<Notes> {
+// The notes on each traveler, which are made from the flight and their answers alone. Any earlier
+// notes only save time.
+pub fn Round.notebook(self, flight: Flight, earlier: [Notes]) -> List<Notes> {
   claim result.size == @passengers.wanted.size
   claim every traveler, notes in result { notes.flight == flight and notes.clues == @clues(traveler) }
 
@@ -152,7 +153,14 @@ pub fn Round.notebook(self, flight: Flight) -> List<Notes> {
     if flight.could_have(name) { result[traveler].fitting.has(name) }
   }
 
-  @travelers().map(traveler => Notes(flight, @clues(traveler)))
+  var notebook = List<Notes>()
+  for traveler in 0..@passengers.wanted.size {
+    // Travelers who have answered alike share the work.
+    notes = Notes(flight, @clues(traveler), notebook + earlier)
+    notebook.push(notes)
+  }
+
+  notebook
 }
 
 // The candidates of each traveler who is still waiting.

@@ -2,33 +2,33 @@
 // package.stet lists what the page may ask, and each new question about a round belongs here too.
 import ./edits { zero_means_same }
 import ./flights { Flight }
+import ./notes { Notes }
 import ./round { Round }
 import ./sorting { pools }
 import ./stars { stars }
 
-// Two rounds with the same list, signs, hints and answers. Their travelers may be different people.
-pub spec fn sound_alike(one: Round, other: Round) -> Bool {
-  one.passengers.list == other.passengers.list
-    and one.passengers.wanted.size == other.passengers.wanted.size
+// Two rounds with the same signs and answers. Their travelers may be different people.
+pub spec fn answer_alike(one: Round, other: Round) -> Bool {
+  one.passengers.wanted.size == other.passengers.wanted.size
     and one.signs == other.signs
-    and one.hints == other.hints
     and every traveler in 0..one.passengers.wanted.size {
       one.clues(traveler) == other.clues(traveler)
     }
 }
 
+// They have the same list and hints too.
+pub spec fn sound_alike(one: Round, other: Round) -> Bool {
+  answer_alike(one, other)
+    and one.passengers.list == other.passengers.list
+    and one.hints == other.hints
+}
+
 // Nothing that the page can ask about a traveler tells two such rounds apart.
-pub proof fn a_traveler_tells_only_the_number(
-  one: Round,
-  other: Round,
-  flight: Flight,
-  traveler: Int,
-) {
+pub proof fn a_traveler_tells_only_the_number(one: Round, other: Round, traveler: Int) {
   require sound_alike(one, other) and 0 <= traveler < one.passengers.wanted.size
   claim one.has_met(traveler) == other.has_met(traveler)
   claim one.name_of(traveler) == other.name_of(traveler)
   claim one.candidates(traveler) == other.candidates(traveler)
-  claim one.notebook(flight)[traveler] == other.notebook(flight)[traveler]
   claim every turn in 0..one.clues(traveler).size {
     one.names_left(traveler, turn) == other.names_left(traveler, turn)
   }
@@ -46,6 +46,12 @@ pub proof fn a_round_tells_only_the_numbers(one: Round, other: Round, flight: Fl
   claim one.is_over() == other.is_over() and one.names_met() == other.names_met()
   claim one.crowds() == other.crowds() and pools(one) == pools(other)
   claim one.has_hint() == other.has_hint() and one.hint(flight) == other.hint(flight)
+  claim if flight.access == :open {
+    every sign: Text {
+      one.forecast(sign, flight, []) == other.forecast(sign, flight, [])
+    }
+  }
+
   claim stars(one, flight.par) == stars(other, flight.par)
 
   prove every traveler, name in one.passengers.wanted {
@@ -53,7 +59,7 @@ pub proof fn a_round_tells_only_the_numbers(one: Round, other: Round, flight: Fl
     (name == other_name or not (one.signs.has(name) or one.signs.has(other_name)))
       and one.candidates(traveler) == other.candidates(traveler)
   } by {
-    a_traveler_tells_only_the_number(one, other, flight, traveler)
+    a_traveler_tells_only_the_number(one, other, traveler)
   }
 
   filter_same(
@@ -62,6 +68,27 @@ pub proof fn a_round_tells_only_the_numbers(one: Round, other: Round, flight: Fl
     traveler => not other.has_met(traveler),
   )
   same_names_met(one.passengers.wanted, other.passengers.wanted, one.signs)
+}
+
+// The notebook and a sealed flight's worst case depend only on the flight and what has been
+// answered. The two rounds may have other lists, other travelers and other hints, and other earlier
+// notes.
+pub proof fn the_notebook_ignores_the_list(
+  one: Round,
+  other: Round,
+  flight: Flight,
+  ones_earlier: [Notes],
+  others_earlier: [Notes],
+  sign: Text,
+) {
+  require answer_alike(one, other)
+
+  spec ones = one.notebook(flight, ones_earlier)
+  spec others = other.notebook(flight, others_earlier)
+  claim ones == others and one.waiting() == other.waiting()
+  claim if flight.access == :sealed {
+    one.forecast(sign, flight, ones) == other.forecast(sign, flight, others)
+  }
 }
 
 proof fn same_names_met(one: [Text], other: [Text], signs: [Text]) {
@@ -79,7 +106,7 @@ proof fn same_names_met(one: [Text], other: [Text], signs: [Text]) {
 
 // Someone who has been met answered 0, and only one name does that.
 proof fn met_alike(one: Round, other: Round, traveler: Int) {
-  require sound_alike(one, other) and 0 <= traveler < one.passengers.wanted.size
+  require answer_alike(one, other) and 0 <= traveler < one.passengers.wanted.size
 
   spec name = one.passengers.wanted[traveler]
   claim if one.signs.has(name) { other.passengers.wanted[traveler] == name }

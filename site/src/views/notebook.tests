@@ -1,6 +1,6 @@
 // In shift 1, the traveler from Tomeka is MOKO, and those from Vasiro are VIRIV, ALOS and RAVOS.
 import test_tabs { css, open_blank_tab, open_tab }
-import ../helpers { go_to, hold_up, line, open_after, open_shift }
+import ../helpers { ask_to_start, go_to, hold_up, line, open_after, open_shift }
 import ../rules/shift { Shift }
 
 with test_tabs
@@ -233,4 +233,15 @@ test "tips that were closed and opened by hand still fold at the first sign" {
   expect tab.is_visible(first_tip)
   tab.click("Hold it up")
   expect not tab.is_visible(first_tip)
+}
+
+test "the notebook follows another tab's signs, and starts again with its new shift" {
+  first = open_after("Tomeka", ["TOKO"])
+  second = open_tab("/")
+  hold_up(second, "NOKO")
+  expect line(first, ".total, .spelling") == "1 spelling fits MOKO"
+
+  ask_to_start(second, 2)
+  second.click("Clear it and start shift 2")
+  expect line(first, ".total") == "864 spellings fit" and first.is_visible(first_tip)
 }
