@@ -48,8 +48,11 @@ pub live complaint: Text? = if @draft is none {
 }
 
 // A sign that would be refused has only its complaint.
-pub live forecast: Forecast? =
-  if @complaint is none { @round.forecast(try @lettered, @flight, @notebook) } else { none }
+pub live forecast: Forecast? = if @complaint is none {
+  @round.forecast(try @lettered, @flight, @notebook)
+} else {
+  none
+}
 
 pub fn go_to(chosen: Flight) {
   if chosen == @flight { return }

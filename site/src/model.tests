@@ -52,19 +52,21 @@ fn most_alike(sign: Str, crowds: [List<Text>]) -> Int {
 fn expect_forecast(tab: BrowserTab, model: Model) {
   (draft, is_open) = (model.list[0], model.flight.access == :open)
   crowds = if is_open { model.crowds() } else { model.waiting().map(name => model.spellings(name)) }
-  is_useless = crowds.all(crowd => not crowd.has(draft) and most_alike(draft, [crowd]) == crowd.size)
+  is_useless =
+    crowds.all(crowd => not crowd.has(draft) and most_alike(draft, [crowd]) == crowd.size)
   most = most_alike(draft, crowds)
   noun = if is_open { "name" } else { "spelling" }
   whose = if crowds.size > 1 { " for one traveler" } else { "" }
 
   tab.type("Your sign", draft)
-  expect tab.texts(css(".forecast")).join("") == if model.signs.has(draft) {
-    ""
-  } else if is_useless {
-    "This sign would tell nothing."
-  } else {
-    "At worst, it leaves {most.with_commas()} {noun}{if most > 1 { "s" } else { "" }}{whose}."
-  }
+  expect tab.texts(css(".forecast")).join("")
+    == if model.signs.has(draft) {
+      ""
+    } else if is_useless {
+      "This sign would tell nothing."
+    } else {
+      "At worst, it leaves {most.with_commas()} {noun}{if most > 1 { "s" } else { "" }}{whose}."
+    }
 }
 
 fn expect_log(tab: BrowserTab, model: Model) {

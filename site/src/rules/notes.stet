@@ -3,7 +3,7 @@
 import ./clues { Clue, candidates, fits }
 import ./flights { Flight }
 import ./orders { Order, appear_in_order, order_in }
-import ./spellings { spellings }
+import ./spellings { in_order, spellings }
 
 const most_shown = 8
 
@@ -14,6 +14,13 @@ pub type Notes {
 }
   claim @fitting == candidates(spellings(@flight), @clues)
 
+  // These are just the words that could be the name, for all that the player has been told. Each is
+  // there once, so their number is right too.
+  claim every word: Text {
+    @fitting.has(word) == (@flight.could_have(word) and fits(word, @clues))
+  }
+  claim @fitting.all_distinct(word => word) and @fitting.is_sorted()
+
 // Sifting Vasiro's spellings by 100 answers takes too long to do at every sign. So this goes on
 // from any earlier notes whose answers these begin with. Which ones it's given can't change the
 // result.
@@ -22,22 +29,22 @@ internal fn Notes.new(flight: Flight, take clues: List<Clue>, earlier: [Notes]) 
 
   usable = earlier.filter(notes => notes.flight == flight and clues.starts_with(notes.clues))
   fitting = match usable.max_by(notes => notes.clues.size) {
-    some(notes) => candidates(notes.fitting, clues[notes.clues.size..])
+    some(notes) => {
+      proof sifts_in_stages(spellings(flight), clues, notes.clues.size)
+      candidates(notes.fitting, clues[notes.clues.size..])
+    }
     none => candidates(spellings(flight), clues)
   }
 
   Notes { flight, clues, fitting }
 }
 
-// Whether this could be the traveler's name, for all that the player has been told.
-pub spec fn Notes.allows(self, word: [u8]) -> Bool {
-  @flight.could_have(word) and fits(word, @clues)
-}
+proof fn sifts_in_stages(words: [Text], clues: [Clue], done: Int) {
+  require 0 <= done <= clues.size
+  claim words.filter(word => fits(word, clues[..done])).filter(word => fits(word, clues[done..]))
+    == words.filter(word => fits(word, clues))
 
-// The spellings that fit are just those that the answers allow, so their number is right too.
-pub proof fn just_what_fits(notes: Notes) {
-  claim every word: Text { notes.fitting.has(word) == notes.allows(word) }
-  claim notes.fitting.all_distinct(word => word) and notes.fitting.is_sorted()
+  if words.size > 0 { sifts_in_stages(words[..words.size - 1], clues, done) }
 }
 
 // The spellings themselves, once there are few enough to choose from.
@@ -89,12 +96,14 @@ pub fn Notes.places(self) -> List<List<u8>> {
 }
 
 fn letters_at(at: Int, words: [Text]) -> List<u8> {
-  var seen = Set<u8>()
-  for word in words { seen.add(word[at]) }
-  var letters = List<u8>()
-  for letter in seen { letters.push(letter) }
-  letters.sort()
-  letters
+  require every word in words { 0 <= at < word.size }
+  claim every letter: u8 {
+    result.has(letter) == any word in words { word[at] == letter }
+  }
+
+  claim result.all_distinct(letter => letter) and result.is_sorted()
+
+  in_order(Set.of(words.map(word => word[at])))
 }
 
 // What each short sign says of the order of the letters, even one from before the length was

@@ -146,7 +146,9 @@ pub fn Round.names_left(self, traveler: Int, turn: Int) -> Int {
 // notes only save time.
 pub fn Round.notebook(self, flight: Flight, earlier: [Notes]) -> List<Notes> {
   claim result.size == @passengers.wanted.size
-  claim every traveler, notes in result { notes.flight == flight and notes.clues == @clues(traveler) }
+  claim every traveler, notes in result {
+    notes.flight == flight and notes.clues == @clues(traveler)
+  }
 
   // A traveler's real name is never ruled out.
   claim every traveler, name in @passengers.wanted {
@@ -156,8 +158,8 @@ pub fn Round.notebook(self, flight: Flight, earlier: [Notes]) -> List<Notes> {
   var notebook = List<Notes>()
   for traveler in 0..@passengers.wanted.size {
     // Travelers who have answered alike share the work.
-    notes = Notes(flight, @clues(traveler), notebook + earlier)
-    notebook.push(notes)
+    known = earlier + copy notebook
+    notebook.push(Notes(flight, @clues(traveler), known))
   }
 
   notebook
@@ -188,6 +190,15 @@ pub fn Round.forecast(self, sign: Text, flight: Flight, notebook: [Notes]) -> Fo
     result == forecast(sign, @crowds())
   } else {
     result == forecast(sign, @waiting().map(traveler => notebook[traveler].fitting))
+  }
+
+  // Nobody is told that a waiting traveler's own name would tell nothing.
+  claim every traveler, name in @passengers.wanted {
+    if name == sign
+        and not @signs.has(name)
+        and (flight.access == :open or notebook[traveler].fitting.has(name)) {
+      result is :leaves_at_most(_)
+    }
   }
 
   if flight.access == :open { return forecast(sign, @crowds()) }

@@ -89,6 +89,23 @@ pub proof fn the_notebook_ignores_the_list(
   claim if flight.access == :sealed {
     one.forecast(sign, flight, ones) == other.forecast(sign, flight, others)
   }
+
+  prove every traveler, notes in ones {
+    notes.flight == others[traveler].flight and notes.clues == others[traveler].clues
+  }
+
+  prove every traveler, notes in ones { notes.fitting == others[traveler].fitting }
+  prove every traveler, notes in ones { notes == others[traveler] }
+  prove every traveler in 0..ones.size { one.has_met(traveler) == other.has_met(traveler) } by {
+    met_alike(one, other, traveler)
+    met_alike(other, one, traveler)
+  }
+
+  filter_same(
+    one.travelers(),
+    traveler => not one.has_met(traveler),
+    traveler => not other.has_met(traveler),
+  )
 }
 
 proof fn same_names_met(one: [Text], other: [Text], signs: [Text]) {
