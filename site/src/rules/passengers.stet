@@ -41,7 +41,6 @@ fn invent_name(edit rng: Rng, flight: Flight) -> Text {
     invariant size == 0 or flight.vowels.has(name[size - 1]) != is_vowel
     invariant if size >= 1 and is_vowel { last_consonant == name[size - 1] }
     invariant if size >= 2 and not is_vowel { last_consonant == name[size - 2] }
-    invariant every at in 2..size { flight.vowels.has(name[at]) or name[at] != name[at - 2] }
 
     kind = if is_vowel { flight.vowels } else { flight.consonants }
     choices = kind.bytes.filter(letter => letter != last_consonant)

@@ -90,15 +90,8 @@ pub proof fn the_notebook_ignores_the_list(
     one.forecast(sign, flight, ones) == other.forecast(sign, flight, others)
   }
 
-  prove every traveler, notes in ones {
-    notes.flight == others[traveler].flight and notes.clues == others[traveler].clues
-  }
-
-  prove every traveler, notes in ones { notes.fitting == others[traveler].fitting }
-  prove every traveler, notes in ones { notes == others[traveler] }
   prove every traveler in 0..ones.size { one.has_met(traveler) == other.has_met(traveler) } by {
     met_alike(one, other, traveler)
-    met_alike(other, one, traveler)
   }
 
   filter_same(

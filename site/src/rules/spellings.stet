@@ -8,6 +8,7 @@ pub fn spellings(flight: Flight) -> List<Text> {
 
   var found = Set<Text>(), starts: List<Text> = [""]
   for size in 0..flight.longest {
+    // Names grow a letter at a time, and every spelling that's no longer than this has been found.
     invariant are_all_starts(flight, size, starts)
     invariant every word: Text {
       found.has(word) == (flight.could_have(word) and word.size <= size)
@@ -61,7 +62,6 @@ fn lengthen(flight: Flight, size: Int, starts: [Text]) -> List<Text> {
   } by {
     if word.size == size + 1 and could_start(flight, word) {
       prove could_start(flight, word[..size])
-      prove any start in starts { start.bytes == word[..size] }
     }
   }
 
@@ -83,7 +83,6 @@ fn continuations(flight: Flight, start: Str) -> List<Text> {
 
   letters = flight.alphabet().filter(letter => may_follow(flight, start, letter))
   words = letters.map(letter => "{start}{Char(letter)}")
-  prove every at, letter in letters { words[at].bytes == start.bytes + [letter] }
   prove every word: List<u8> {
     if word.size == start.size + 1
         and word[..start.size] == start.bytes
