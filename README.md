@@ -21,7 +21,7 @@ It's written in Stet, whose pages are experimental, and it has been tried only i
 
     stet run --watch    # serves it at http://127.0.0.1:8080, and needs Node 22.15 or later
     stet test           # runs the tests, some of them in Chromium
-    stet test --scripts # also runs test/focus.py and test/twins.py, which need Python 3.10
+    stet test --scripts # also runs the three scripts in test/, which need Python 3.10
     stet prove          # proves the claims
     stet release        # writes the site to site/dist
 
@@ -77,15 +77,18 @@ site/src/views. The proofs are about calls that return, and they stop at the edg
 | Rule | Proved | Where |
 |-|-|-|
 | Each answer is exact | Some list of that many single-letter edits turns the sign into the name, and no shorter list does. Each traveler answers every sign in that way up to their own name, and none after it. | distance, edits, round |
-| Names come from the list, and stay fixed | A list has its flight's number of different names, with the promised lengths, letters and rhythm, and each can be held up. The travelers are the promised number of different people on it. No sign or hint changes the list or a name. | passengers, round |
+| Names come from the list, and stay fixed | A list has its flight's number of different names, and each is a spelling that can be held up. The travelers are the promised number of different people on it. No sign or hint changes the list or a name. | passengers, round |
 | A sign is read as it was typed | Up to ten letters from A to Z, in either case, are read as just those capitals. | sign |
 | A round replays as it was played | It has the passengers of its shift number and flight, and just the signs and hints that were played on that flight, in order. A repeat, or a move after everyone is met, isn't counted. | shift, round |
-| A traveler tells only the number | A round gives out a name only once it's been held up. Two rounds with the same list, signs, hints and answers agree on who's been met, the candidates, the list's pools, the names left, the notebook's facts, the hint and the stars. | round, secrecy |
+| A traveler tells only the number | A round gives out a name only once it's been held up. Two rounds with the same list, signs, hints and answers agree on who's been met, the candidates, the list's pools, the names left, a sign's worst case, the hint and the stars. | round, secrecy |
+| A sealed list stays sealed | Two rounds on a flight with the same signs and answers have the same notes, and on a sealed flight the same worst case for any sign, whatever their lists, travelers and hints. | secrecy |
 | Crossing off is fair | The candidates are exactly the listed names that fit all of a traveler's answers, and their real name is always one. Each waiting traveler is in a pool that has just their candidates, and each name is sorted under the answer that it would give, which has just one group. | clues, round, sorting |
 | A hint is the best on offer | There's a hint exactly when one has been taken since the last sign and someone is waiting. No offer has a smaller worst case, counting every waiting traveler, and a tie goes to a possible name. The number beside each offer is its worst case. | hint, dispatch, round |
 | A hint is worth its star | No listed name that fits a waiting traveler's answers has a smaller worst case than the hint's sign, and the best of those names is on offer. | dispatch, round |
 | A hint helps | The offers are different, valid signs that haven't been used, with a possible name for each waiting traveler. None leaves anyone more candidates than its number. The best one meets someone or crosses off a name, and puts none back, so following hints finishes a flight. | round, progress |
-| The notebook is true | Each length, count and order that it deduces for a traveler is true of their name. A guess is faulted exactly when it would have given a different answer. | facts, clues, round, shift |
+| The notebook is exact | A traveler's spellings are just the words that could be a name and would have given all of their answers, each once and in order, whichever earlier notes were used to save time. Their real name is always one. They're listed exactly when there are eight or fewer. There's a length exactly when they all have it. A tile's least and most are those of the spellings, and a box has just the letters that they have in that place, in order. Each note on order is true of them all. | spellings, notes, orders, round, shift |
+| A verdict is fair | A word counts as a possible name exactly when it's a spelling, and is faulted exactly when it would have given a different answer. | flights, clues |
+| A worst case is exact | It's the largest group that would answer the sign alike, among any one waiting traveler's listed names, or their spellings on a sealed flight. A sign is said to tell nothing exactly when it's none of those, and each traveler's would all answer it alike. | forecast, hint, round |
 | The ending is honest | A line-up's top row spells the sign, its bottom row spells the name, and it marks as many edits as the answer. "Names left" counts the names that fit that traveler's answers up to that sign. | lineup, round |
 | A shift isn't lost unasked | A shift that has a sign or a hint, and someone waiting on any flight, is replaced exactly when the yes was for that shift as it now stands. Otherwise it's left as it was. One with no moves, or with everyone met, is replaced at once. | shift |
 | The stars are earned | A flight has none until everyone is met, and then has each exactly when its goal was reached. Its count of stars uses its own par. A shift is over exactly when all its flights are, and the next flight passes over only finished ones. | stars, shift |
@@ -102,13 +105,15 @@ These are only tested:
   names it always has (shifts 1 and 999,999).
 - Which nonsense signs a hint offers, that its table is short, and how few hints finish a flight.
 - That a shift with a move in its log always has a sign or a hint to show for it.
-- That the notebook deduces anything, where each name goes on the list, and the sums of a shift's signs
+- Which signs get a note on order, where each name goes on the list, and the sums of a shift's signs
   and stars.
+- That the worst-case line is given the notebook that's on show, and is left out for a refused sign.
 - That the page starts a shift only by the proved rule, and passes on a yes only when the player has given
   one (views/report.tests and two_tabs.tests).
 - All that the page draws, and its handlers, including that they pass the rules the right traveler
-  and flight. Page tests read back the answers, the sorted list, the notebook, the hint, the line-ups
-  and the report, both against examples and against a plain model of generated rounds (model.tests).
+  and flight. Page tests read back the answers, the sorted list, the notebook, the worst case, the
+  hint, the line-ups and the report, both against examples and against a plain model of generated
+  rounds (model.tests). They read the words that are meant for a screen reader, but none has been tried.
 - That the page itself gives nothing away, and doesn't show a sealed list. On each flight, two shifts
   whose travelers answer alike have to get the same words, and on two flights the same main
   attributes (views/gate.tests).
@@ -118,14 +123,18 @@ These are only tested:
   lettered. A leak that waited for some other moment would be stopped only by package.stet's list.
 - Saving: reloads, an earlier page's save, a damaged or full store, and two tabs, one of which may be
   behind the other (two_tabs.tests).
-- That the page and its dialogs fit a screen from 320 pixels wide (screens.tests), and that the focus
-  can be seen on the first screen (test/focus.py).
+- That the page and its dialogs fit a screen from 320 pixels wide, and that the worst case stays in sight
+  without moving the keys (screens.tests). A phone's own keyboard hasn't been tried.
+- That the focus can be seen on the first screen (test/focus.py).
+- That typing and holding up a sign on Vasiro take at most three times as long after 100 signs as after
+  one (test/speed.py). In Chromium they take about 5 ms and 20 ms.
 
 A hint's speed was only measured, by hand. The first on Vasiro, which is the slowest, opens in about
-55 ms in Chromium, and in about 220 ms with the processor slowed four times.
+55 ms in Chromium, and in about 220 ms with the processor slowed four times. So was a reload, which has
+to work through every answer again: 100 signs on Vasiro that rule out almost nothing add about 100 ms.
 
 These are checked as the page runs: that a typed or saved sign is valid, that a shift's number is in
-range, and that a view asks about a traveler and a turn that exist.
+range, that a view asks about a traveler and a turn that exist, and that some spelling fits.
 
 ## Where the brief was silent
 
@@ -134,6 +143,10 @@ range, and that a view asks about a traveler and a turn that exist.
   that have been used. You can sometimes letter better nonsense yourself.
 - With three travelers, a sign's worst case is the largest group that it could leave for any one of
   them. A tie goes to a possible name.
+- The worst case is given only above the field, and an open list no longer repeats it. A complaint takes
+  its place. A repeated sign still sorts an open list, and still gets its verdicts in the notebook.
+- Tips that have been opened again stay open, until the player leaves the flight or reloads.
+- A run of one letter that isn't in the name gets no note on order, since its tile has the count.
 - A sign has up to ten letters, from A to Z. A repeated sign is refused, and costs nothing.
 - Tabs share one shift. If another tab has started a new one and this tab hasn't heard, its next sign,
   hint or new shift isn't played, and it shows the new shift instead.
