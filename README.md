@@ -146,7 +146,7 @@ range, that a view asks about a traveler and a turn that exist, and that some sp
 - The worst case is given only above the field, and an open list no longer repeats it. A complaint takes
   its place. A repeated sign still sorts an open list, and still gets its verdicts in the notebook.
 - Tips that have been opened again stay open, until the player leaves the flight or reloads.
-- A run of one letter that isn't in the name gets no note on order, since its tile has the count.
+- A sign such as AA gets no note on order if the name has fewer As, since the tile then has the count.
 - A sign has up to ten letters, from A to Z. A repeated sign is refused, and costs nothing.
 - Tabs share one shift. If another tab has started a new one and this tab hasn't heard, its next sign,
   hint or new shift isn't played, and it shows the new shift instead.
