@@ -15,7 +15,8 @@ A shift has six flights, and the last three have three travelers who all answer 
 - Each flight ends with every sign lined up against every name. Its three stars are for meeting
   everyone, for keeping to par and for taking no hints.
 
-The shift is saved in the browser. Anyone who plays the same shift number gets the same passengers.
+The shift is saved in the browser. Anyone who plays the same shift number gets the same passengers,
+and the report copies a link that starts that shift for a friend.
 
 It's written in Stet, whose pages are experimental, and it has been tried only in Chromium.
 
@@ -37,6 +38,8 @@ These must always hold:
   rules out their real name, and never keeps a spelling or a letter that the answers rule out.
 - On a sealed flight, the notebook and the worst-case line depend only on the flight, the signs and the
   answers, never on which names are listed.
+- Whoever plays a link's shift gets the same passengers as the player who sent it.
+- A link tells nothing of a shift but its number: no name, sign or star.
 
 The owner has also decided these:
 
@@ -68,6 +71,14 @@ The owner has also decided these:
   Three travelers' notes fit a screen 320 pixels wide, and a screen reader gets all that they show.
 - **The notebook's tips fold away** once a sign has been held up on that flight, and can be opened again.
 - **Typing and holding up a sign are instant,** even on Vasiro after 100 signs.
+- **The report copies a link to its own shift,** over or not. That's the page's full address, ending in
+  `?shift=N`. It then says "Link copied.", or else that it couldn't, with the link to copy by hand. A
+  screen reader gets either message, and both fit a screen 320 pixels wide.
+- **A link starts its shift, on Korima.** If that shift is finished and still saved, it's shown as it
+  ended instead. Once another shift has been started, a reload stays on that one.
+- **A link's number is plain digits,** from 1 to 999999, and may have leading zeros. With any other, the
+  page opens as it would without the link, and says so until a sign is held up or a shift is started.
+  Anything else in the address is ignored.
 
 ## The rules, and what's proved
 
@@ -152,6 +163,8 @@ range, that a view asks about a traveler and a turn that exist, and that some sp
   hint or new shift isn't played, and it shows the new shift instead.
 - A yes covers a shift only as the question showed it. If another tab has played on, the question is
   put again with the new figures. If that tab has finished the shift or started one, it's dropped.
+- A link starts a shift as the report does, so it asks first if one is in progress, even with the same
+  number. Keeping the shift drops the link.
 - Moves that the browser couldn't save are known only to their own tab, so no other asks about them.
 - A save that can't be read is replaced by shift 1, with a notice. Its text stays in the browser, under
   "shift.unread". A sign that hasn't been held up isn't saved, and doesn't follow you to another flight.
