@@ -37,6 +37,25 @@ pub live lettered: Sign? = read_sign(try @draft)
 
 pub var is_report_open = false
 
+// The player wants to leave one shift for another, and has yet to say yes to losing it.
+data Request { from: ShiftNumber, to: ShiftNumber }
+
+var request: Request? = none
+
+// The shift that will start if the player says yes.
+pub live asked: ShiftNumber? = if @request?.from == @shift.number and @shift.is_in_progress() {
+  @request?.to
+} else {
+  none
+}
+
+// Another tab can finish the shift or start one. The question mustn't then come back unasked.
+task drop_question {
+  run while @request is not none and @asked is none
+
+  @request = none
+}
+
 var was_too_soon = false
 
 pub live complaint: Text? = if @draft is none {
@@ -62,15 +81,21 @@ pub fn go_to(chosen: Flight) {
 
 pub fn show_report(is_open: Bool) { @is_report_open = is_open }
 
-// Returns false if the shift was kept. It's the save that's judged and not what this tab shows,
+// Starts the shift, or else asks first. It's the save that's judged and not what this tab shows,
 // since another tab may have played on.
-pub fn start_shift(number: ShiftNumber, take given_up: Shift? = none) -> Bool {
-  if not change_shift(it => start_afresh(edit it, number, given_up)) { return false }
+pub fn start_shift(number: ShiftNumber, take given_up: Shift? = none) {
+  from = @shift.number
+  if not change_shift(it => start_afresh(edit it, number, given_up)) {
+    @request = Request { from, to: number }
+    return
+  }
+
   @flight = :dawn
   @is_report_open = false
   put_sign_away()
-  true
 }
+
+pub fn keep_shift() { @request = none }
 
 fn put_sign_away() {
   @draft = none

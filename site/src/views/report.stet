@@ -4,9 +4,10 @@ import extra/data_table
 import widgets/dialog
 import ../game
 import ../rules/flights { Flight }
-import ../rules/shift { Shift, ShiftNumber }
+import ../rules/shift { ShiftNumber }
 import ../rules/stars { most_stars }
 import ./board { Stars }
+import ./question { Question }
 
 pub view Report() {
   live is_done = game.shift.next_flight(:dawn) is none
@@ -20,6 +21,8 @@ pub view Report() {
       " have {game.shift.total_stars()} of {most_stars} stars."
     </p>
     <Flights/>
+    // Inside the report, a yes closes both dialogs as one, so the focus goes back to the page.
+    <Question/>
     <NewShift key={game.shift.number}/>
   </dialog.Dialog>
 }
@@ -59,22 +62,7 @@ view Flights() {
 view NewShift() {
   var number: ShiftNumber? = ShiftNumber.of(game.shift.number + 1) else 1
 
-  // The shift that will start if the player says yes.
-  var asked: ShiftNumber? = none
-
-  // Another tab can finish the shift or start it again. The question mustn't then come back
-  // unasked.
-  task drop_question {
-    run while @asked is not none and not game.shift.is_in_progress()
-
-    @asked = none
-  }
-
-  if @asked is some(next) and game.shift.is_in_progress() {
-    // If another tab plays on, the key puts the question afresh, with the focus back on keeping.
-    <Question key={game.shift} shift={game.shift} next={next} on.keep={@asked = none}/>
-  }
-  <form on.submit={if @number is some(chosen) and not game.start_shift(chosen) { @asked = chosen }}>
+  <form on.submit={if @number is some(chosen) { game.start_shift(chosen) }}>
     <label>
       "Next shift's number"
       <input inputmode="numeric" value={edit @number}/>
@@ -90,28 +78,4 @@ view NewShift() {
       <button class="primary" disabled={@number is none}>"Start that shift"</button>
     </footer>
   </form>
-}
-
-// Stet drops the second half of a double click for half a second. The yes also counts clicks, for a
-// player whose double clicks are slower than that.
-view Question(shift: Shift, next: ShiftNumber, on.keep) {
-  <dialog.AlertDialog aria-labelledby="question" aria-describedby="stakes" on.close={on.keep()}>
-    <h2 id="question">"Clear shift {shift.number}?"</h2>
-    <p id="stakes">
-      "Shift {shift.number} has {shift.total_signs().with_noun("sign", "signs")} and "
-      "{shift.total_stars().with_noun("star", "stars")} so far, and someone is still waiting. "
-      "Once it's cleared, you can't get it back."
-    </p>
-    <footer>
-      <button
-        type="button"
-        on.click={if event.click_count <= 1 { _ = game.start_shift(next, given_up: shift) }}
-      >
-        "Clear it and start shift {next}"
-      </button>
-      <button type="button" class="primary" autofocus on.click={on.keep()}>
-        "Keep this shift"
-      </button>
-    </footer>
-  </dialog.AlertDialog>
 }

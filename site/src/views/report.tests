@@ -153,3 +153,11 @@ test "a double click leaves the question open, with the focus on keeping the shi
   expect not tab.bounding_box("Clear it and start shift 2")
     .overlaps(tab.bounding_box("Start that shift"))
 }
+
+test "after a yes, the focus goes back to the button that opened the report" {
+  tab = open_tab("/")
+  hold_up(tab, "KIM")
+  ask_to_start(tab, 2)
+  tab.press_in("Clear it and start shift 2", "enter")
+  expect tab.is_focused("Shift 2 · ★ 0")
+}
