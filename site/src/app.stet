@@ -4,6 +4,7 @@ import ./game
 import ./views/board { Board }
 import ./views/gate { Gate }
 import ./views/help { Help }
+import ./views/question { Question }
 import ./views/report { Report }
 
 view Page() {
@@ -28,7 +29,7 @@ view Page() {
       <tabs.Panel id="flights"><Gate key={game.flight}/></tabs.Panel>
     </main>
     if @is_help_open { <Help on.close={@is_help_open = false}/> }
-    if game.is_report_open { <Report/> }
+    if game.is_report_open { <Report/> } else { <Question/> }
   </div>
 }
 

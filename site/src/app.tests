@@ -159,6 +159,16 @@ test "the player is told when their shift can't be read, until they play on" {
   expect not tab.is_visible(unreadable_notice)
 }
 
+test "they're told so too when a link starts the fresh shift" {
+  tab = open_blank_tab()
+  tab.store(:local, "shift", "damaged")
+  tab.visit("/?shift=7")
+  expect tab.is_visible("Shift 7 · ★ 0") and tab.is_visible(unreadable_notice)
+  expect tab.stored(:local, "shift.unread") == "damaged"
+  hold_up(tab, "KIM")
+  expect not tab.is_visible(unreadable_notice)
+}
+
 test "a save that's cut short or has lost a character is either loaded or reported" {
   set_time_limit(120s)
   whole = `{"number":17,"log":[{"flight":"dusk","move":{"hold_up":"HELIO"}}]}`

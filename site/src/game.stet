@@ -1,7 +1,9 @@
 // The page's state, and everything that the player can do to it.
+import router
 import storage
 import ./rules/flights { Flight }
 import ./rules/forecast { Forecast }
+import ./rules/link { follow_link, page_of, read_link }
 import ./rules/notes { Notes }
 import ./rules/shift { Move, Shift, ShiftNumber, start_afresh }
 import ./rules/sign { Sign, longest_sign, read_sign }
@@ -9,7 +11,7 @@ import ./rules/sign { Sign, longest_sign, read_sign }
 live saved = storage.slot("shift", Shift(1))
 
 pub live shift = @saved.value
-pub live is_save_unreadable = @saved.is_unreadable
+pub live is_save_unreadable = @saved.is_unreadable or @link_replaced_unreadable_save
 pub var flight: Flight = @shift.latest_flight()
 pub live round = @shift.round(@flight)
 pub live hint = @round.hint(@flight)
@@ -72,6 +74,23 @@ pub live forecast: Forecast? = if @complaint is none {
 } else {
   none
 }
+
+// A link saves its shift at once, before the player could see that the old save was unreadable.
+var link_replaced_unreadable_save = false
+
+task open_link {
+  :to(number) = read_link(router.url) else return
+  forget_link()
+  @link_replaced_unreadable_save = @saved.is_unreadable
+  match @saved.change(it => follow_link(edit it, number)) {
+    :started => @flight = :dawn
+    :already_over => {}
+    :needs_a_yes => @request = Request { from: @shift.number, to: number }
+  }
+}
+
+// Takes the link out of the address and the history, so that a reload doesn't follow it again.
+fn forget_link() { router.replace(Href.on_this_site(page_of(router.url)) else "/") }
 
 pub fn go_to(chosen: Flight) {
   if chosen == @flight { return }
@@ -144,6 +163,7 @@ fn play(move: Move) -> Bool {
 // Another tab may have started a shift that this one hasn't heard of. The player didn't mean to
 // change that one, so this then only brings the page up to date, and returns false.
 fn change_shift(make_change: pure fn(edit Shift) -> Bool) -> Bool {
+  @link_replaced_unreadable_save = false
   shown = @shift.number
   @saved.change(it => it.number == shown and make_change(edit it))
 }

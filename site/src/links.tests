@@ -1,0 +1,125 @@
+// Opening a link to a shift.
+import test_tabs { BrowserTab, css, open_blank_tab, open_tab }
+import ./helpers { ask_to_start, go_to, hold_up, line, logged, open_after, stakes }
+
+with test_tabs
+
+// The shift, its stars, the chosen flight and that flight's signs.
+fn standing(tab: BrowserTab) -> Text {
+  line(tab, ".masthead button:last-child, [aria-selected=true] .origin, .tally b")
+}
+
+test "a link starts its shift on Korima" {
+  tab = open_tab("/?shift=7")
+  expect standing(tab) == "Shift 7 · ★ 0 Korima 0 signs" and tab.count(css("dialog")) == 0
+  hold_up(tab, "")
+  expect logged(tab) == ["1", "blank", "7"]
+  hold_up(tab, "RILAMAK")
+  expect tab.is_visible("Welcome, RILAMAK!")
+}
+
+test "leading zeros and whatever a chat app adds are ignored" {
+  (address, number, name) =
+    each(("/?from=chat&shift=0042#top", 42, "IROMO"), ("/?shift=999999", 999_999, "KARO"))
+  tab = open_tab(address)
+  hold_up(tab, name)
+  expect standing(tab) == "Shift {number} · ★ 3 Korima 1 sign"
+}
+
+test "a finished shift is shown as it ended by its own link, and replaced by another's" {
+  set_time_limit(120s)
+  tab = open_tab("/")
+  parties = [
+    "MIRAK",
+    "RELASI",
+    "MOKO",
+    "MUJU LUJ EREMEJ",
+    "VONELO LONIVI LEROLE",
+    "VIRIV ALOS RAVOS",
+  ]
+  for party in parties {
+    for name in party.words() { hold_up(tab, name) }
+    tab.click(css(".result button"))
+  }
+
+  save = tab.stored(:local, "shift")
+  tab.visit("/?shift=1")
+  expect standing(tab) == "Shift 1 · ★ 18 Vasiro 3 signs" and tab.count(css("dialog")) == 0
+  expect tab.stored(:local, "shift") == save
+  tab.visit("/?shift=7")
+  expect standing(tab) == "Shift 7 · ★ 0 Korima 0 signs" and tab.count(css("dialog")) == 0
+}
+
+test "once another shift is started, in any tab, a reload stays on that one" {
+  tab = open_tab("/?shift=7")
+  ask_to_start(if each(false, true) { open_tab("/") } else { tab }, 8)
+  tab.reload()
+  expect standing(tab) == "Shift 8 · ★ 0 Korima 0 signs"
+}
+
+test "a link's shift outlasts a reload, with or without signs, and nothing is asked" {
+  tab = open_tab("/?shift=7")
+  tab.reload()
+  expect standing(tab) == "Shift 7 · ★ 0 Korima 0 signs"
+  go_to(tab, "Heviron")
+  hold_up(tab, "HELIO")
+  tab.reload()
+  expect standing(tab) == "Shift 7 · ★ 0 Heviron 1 sign" and tab.count(css("dialog")) == 0
+}
+
+test "Back doesn't come to the link again" {
+  tab = open_tab("/?from=chat")
+  tab.visit("/?shift=7")
+  ask_to_start(tab, 8)
+  tab.back()
+  expect tab.address() == "/?from=chat" and standing(tab) == "Shift 8 · ★ 0 Korima 0 signs"
+}
+
+test "a link asks before it clears a shift in progress, and keeping that changes nothing" {
+  tab = open_after("Heviron", ["HELIO"])
+  save = tab.stored(:local, "shift")
+  tab.visit("/?shift={each(1, 7)}")
+  expect stakes(tab) == "Shift 1 has 1 sign and 0 stars" and tab.is_focused("Keep this shift")
+  tab.press(each("enter", "escape"))
+  expect standing(tab) == "Shift 1 · ★ 0 Heviron 1 sign" and tab.count(css("dialog")) == 0
+  tab.reload()
+  expect tab.stored(:local, "shift") == save and tab.count(css("dialog")) == 0
+}
+
+test "a yes starts the link's shift, on Korima" {
+  tab = open_after("Heviron", [])
+  tab.click(css("#hint"))
+  number = each(1, 7)
+  tab.visit("/?shift={number}")
+  tab.click("Clear it and start shift {number}")
+  expect standing(tab) == "Shift {number} · ★ 0 Korima 0 signs" and tab.count(css("dialog")) == 0
+  expect tab.stored(:local, "shift") == "\{\"number\":{number},\"log\":[]}"
+}
+
+test "a link's question follows another tab's signs, and is dropped if that starts a shift" {
+  playing = open_after("Korima", ["KIM"])
+  linked = open_tab("/?shift=7")
+  hold_up(playing, "MIRAK")
+  expect stakes(linked) == "Shift 1 has 2 signs and 3 stars" and stakes(playing) is none
+  ask_to_start(playing, 2)
+  playing.click("Clear it and start shift 2")
+  hold_up(playing, "AAA")
+  expect stakes(linked) is none and standing(linked) == "Shift 2 · ★ 0 Korima 1 sign"
+}
+
+test "a yes to a link doesn't cover moves that its tab hasn't heard of" {
+  tab = open_after("Korima", ["KIM"])
+  tab.visit("/?shift=7")
+  save = "\{\"number\":{each(1, 2)},\"log\":[\{\"flight\":\"dusk\",\"move\":\"take_hint\"}]}"
+  tab.store(:local, "shift", save, is_heard: false)
+  tab.click("Clear it and start shift 7")
+  expect tab.stored(:local, "shift") == save
+}
+
+test "a link's shift is played even if the browser can't save it" {
+  tab = open_blank_tab()
+  tab.set_storage_full(true)
+  tab.visit("/?shift=7")
+  hold_up(tab, "RILAMAK")
+  expect standing(tab) == "Shift 7 · ★ 3 Korima 1 sign"
+}
