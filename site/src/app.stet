@@ -25,6 +25,9 @@ view Page() {
           "Your saved shift couldn't be read, so this is a fresh one."
         </p>
       }
+      if game.is_link_bad {
+        <p class="alert warning" role="alert">"That link has no shift number from 1 to 999,999."</p>
+      }
       <Board/>
       <tabs.Panel id="flights"><Gate key={game.flight}/></tabs.Panel>
     </main>

@@ -75,6 +75,9 @@ pub live forecast: Forecast? = if @complaint is none {
   none
 }
 
+// A bad link stays in the address until the player moves on, so its notice outlasts a reload.
+pub live is_link_bad = read_link(router.url) == :bad
+
 // A link saves its shift at once, before the player could see that the old save was unreadable.
 var link_replaced_unreadable_save = false
 
@@ -111,6 +114,7 @@ pub fn start_shift(number: ShiftNumber, take given_up: Shift? = none) {
 
   @flight = :dawn
   @is_report_open = false
+  if @is_link_bad { forget_link() }
   put_sign_away()
 }
 
@@ -144,6 +148,7 @@ pub fn hold_up() {
   sign = @lettered else return
   if @complaint is not none { return }
   if not play(:hold_up(sign)) { return }
+  if @is_link_bad { forget_link() }
   put_sign_away()
   if @round.is_over() { Window.focus("result") }
 }

@@ -123,3 +123,45 @@ test "a link's shift is played even if the browser can't save it" {
   hold_up(tab, "RILAMAK")
   expect standing(tab) == "Shift 7 · ★ 3 Korima 1 sign"
 }
+
+const notice = "That link has no shift number from 1 to 999,999."
+
+test "a bad link opens shift 1 with a notice, which a sign takes away for good" {
+  tab = open_tab("/?shift={each("0", "1000000", "-7", "7.5", "7x", "")}")
+  expect standing(tab) == "Shift 1 · ★ 0 Korima 0 signs" and tab.is_visible(notice)
+  expect tab.stored(:local, "shift") is none
+  hold_up(tab, "MIRAK")
+  expect not tab.is_visible(notice) and tab.is_focused(css("#result"))
+  tab.reload()
+  expect standing(tab) == "Shift 1 · ★ 3 Korima 1 sign" and not tab.is_visible(notice)
+}
+
+test "an address that names no shift gets no notice, and is left as it is" {
+  tab = open_tab("/?from=chat")
+  expect standing(tab) == "Shift 1 · ★ 0 Korima 0 signs" and not tab.is_visible(notice)
+  hold_up(tab, "KIM")
+  expect tab.address() == "/?from=chat"
+}
+
+test "a bad link opens the saved shift, and its notice outlasts all but a sign or a new shift" {
+  tab = open_after("Heviron", ["HELIO"])
+  tab.visit("/?shift=7x")
+  expect standing(tab) == "Shift 1 · ★ 0 Heviron 1 sign" and tab.count(css("dialog")) == 0
+  for refused in ["HELIO", "R2"] { hold_up(tab, refused) }
+  go_to(tab, "Korima")
+  for target in [css("#hint"), "Close"] { tab.click(target) }
+  ask_to_start(tab, 2)
+  tab.click("Keep this shift")
+  tab.reload()
+  expect tab.is_visible(notice)
+  ask_to_start(tab, 2)
+  tab.click("Clear it and start shift 2")
+  expect standing(tab) == "Shift 2 · ★ 0 Korima 0 signs" and not tab.is_visible(notice)
+}
+
+test "the field keeps the focus when a sign takes the notice away" {
+  tab = open_tab("/?shift=")
+  tab.type("Your sign", "KIM")
+  tab.press("enter")
+  expect not tab.is_visible(notice) and tab.is_focused("Your sign")
+}
