@@ -15,7 +15,7 @@ limits site
   only site/src/rules/ may use site/src/rules/distance.stet except site/src/rules/distance.distance
   only site/src/rules/ may use site/src/rules/flights.stet except site/src/rules/flights.Flight.alphabet, site/src/rules/flights.Flight.run_of, site/src/rules/flights.Flight.sounds_like_a_name
   only site/src/rules/ may use site/src/rules/lineup.stet except site/src/rules/lineup.Column.in_name, site/src/rules/lineup.Column.on_sign, site/src/rules/lineup.line_up
-  only site/src/rules/ may use site/src/rules/link.stet except site/src/rules/link.follow_link, site/src/rules/link.page_of, site/src/rules/link.read_link
+  only site/src/rules/ may use site/src/rules/link.stet except site/src/rules/link.follow_link, site/src/rules/link.link_to, site/src/rules/link.page_of, site/src/rules/link.read_link
   only site/src/rules/ may use site/src/rules/notes.stet except site/src/rules/notes.Notes.count, site/src/rules/notes.Notes.length, site/src/rules/notes.Notes.orders, site/src/rules/notes.Notes.places, site/src/rules/notes.Notes.shortlist
   only site/src/rules/ may use site/src/rules/round.stet except site/src/rules/round.Round.clues, site/src/rules/round.Round.forecast, site/src/rules/round.Round.has_hint, site/src/rules/round.Round.has_met, site/src/rules/round.Round.hint, site/src/rules/round.Round.is_over, site/src/rules/round.Round.name_of, site/src/rules/round.Round.names_left, site/src/rules/round.Round.names_met, site/src/rules/round.Round.notebook, site/src/rules/round.Round.travelers, site/src/rules/round.Round.waiting
   only site/src/rules/ may use site/src/rules/shift.stet except site/src/rules/shift.Shift.is_in_progress, site/src/rules/shift.Shift.latest_flight, site/src/rules/shift.Shift.new, site/src/rules/shift.Shift.next_flight, site/src/rules/shift.Shift.play, site/src/rules/shift.Shift.round, site/src/rules/shift.Shift.stars_for, site/src/rules/shift.Shift.total_signs, site/src/rules/shift.Shift.total_stars, site/src/rules/shift.start_afresh

@@ -7,6 +7,9 @@ pub type Link = absent | bad | to(ShiftNumber)
 // An address without its query and its fragment.
 pub fn page_of(address: Str) -> Str { address.cut('#').0.cut('?').0 }
 
+// It's given only the number, so that it can't tell anything else of a shift.
+pub fn link_to(address: Str, number: ShiftNumber) -> Text { "{page_of(address)}?shift={number}" }
+
 pub fn read_link(address: Str) -> Link {
   query = address.cut('#').0.cut('?').1 else return :absent
   digits = url.find_param(query, "shift") else return :absent

@@ -25,3 +25,5 @@ test read_link {
 }
 
 expect page_of(each("/a/b", "/a/b?shift=7#top", "/a/b#top?x", "/a/b?x?y")) == "/a/b"
+
+expect link_to("https://a.test:81/b?from=chat&shift=07#top", 42) == "https://a.test:81/b?shift=42"

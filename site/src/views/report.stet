@@ -8,6 +8,7 @@ import ../rules/shift { ShiftNumber }
 import ../rules/stars { most_stars }
 import ./board { Stars }
 import ./question { Question }
+import ./share { Share }
 
 pub view Report() {
   live is_done = game.shift.next_flight(:dawn) is none
@@ -21,6 +22,7 @@ pub view Report() {
       " have {game.shift.total_stars()} of {most_stars} stars."
     </p>
     <Flights/>
+    <Share key={game.shift.number} number={game.shift.number}/>
     // Inside the report, a yes closes both dialogs as one, so the focus goes back to the page.
     <Question/>
     <NewShift key={game.shift.number}/>
