@@ -93,7 +93,9 @@ task open_link {
 }
 
 // Takes the link out of the address and the history, so that a reload doesn't follow it again.
-fn forget_link() { router.replace(Href.on_this_site(page_of(router.url)) else "/") }
+fn forget_link() {
+  router.replace(Href.on_this_site(page_of(router.url)) else "/")
+}
 
 pub fn go_to(chosen: Flight) {
   if chosen == @flight { return }

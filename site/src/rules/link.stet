@@ -1,26 +1,102 @@
 // A link to a shift is the page's address, ending in `?shift=N`.
 import url
+import ./flights { Flight }
 import ./shift { Shift, ShiftNumber, start_afresh }
 
 pub type Link = absent | bad | to(ShiftNumber)
 
 // An address without its query and its fragment.
-pub fn page_of(address: Str) -> Str { address.cut('#').0.cut('?').0 }
+pub fn page_of(address: Str) -> Str {
+  claim address.starts_with(result) and not result.has('?') and not result.has('#')
+  claim result == address or address[result.size] is '?' | '#'
+
+  address.cut('#').0.cut('?').0
+}
 
 // It's given only the number, so that it can't tell anything else of a shift.
-pub fn link_to(address: Str, number: ShiftNumber) -> Text { "{page_of(address)}?shift={number}" }
+pub fn link_to(address: Str, number: ShiftNumber) -> Text {
+  claim result == "{page_of(address)}?shift={number}"
+  claim read_link(result) == :to(number)
+
+  page = page_of(address)
+  link = "{page}?shift={number}"
+  spec digits = decimal(number)
+  spec query = "shift=" + digits
+  proof number_reads_back(number, 0)
+  prove every digit in digits { '0' <= digit <= '9' }
+  prove link == page + ['?'] + query
+  prove not link.has('#')
+  proof cut_join(link, '#', [])
+  proof cut_join(page, '?', query)
+  prove link.cut('#').0.cut('?').1 == some(query)
+  proof query_reads_back(digits)
+  link
+}
+
+proof fn query_reads_back(digits: [u8]) {
+  require every digit in digits { '0' <= digit <= '9' }
+  claim url.params_of("shift=" + digits) == [url.SpecParam { name: "shift", value: digits }]
+
+  spec query = "shift=" + digits
+  prove not query.has('&')
+  cut_join(query, '&', [])
+  prove query.parts('&') == [query]
+  prove url.encoded_pairs(query) == [query]
+  prove query == "shift" + ['='] + digits
+  cut_join("shift", '=', digits)
+  has_nothing_to_decode("shift")
+  has_nothing_to_decode(digits)
+}
+
+proof fn has_nothing_to_decode(text: [u8]) {
+  require not text.has('%') and not text.has('+')
+  claim url.form_decode(text) == text
+
+  if text.size > 0 { has_nothing_to_decode(text[1..]) }
+}
 
 pub fn read_link(address: Str) -> Link {
+  // With the link taken out of the address, a reload has nothing to follow.
+  claim if not address.has('?') { result == :absent }
+
   query = address.cut('#').0.cut('?').1 else return :absent
   digits = url.find_param(query, "shift") else return :absent
-  number = digits.parse_digits(10) else return :bad
-  :to(ShiftNumber.of(number) else return :bad)
+  :to(read_number(digits) else return :bad)
+}
+
+fn read_number(digits: Str) -> ShiftNumber? {
+  spec is_plain = digits.size > 0 and every digit in digits.bytes { '0' <= digit <= '9' }
+  spec value = value_of_digits(digits, 10)
+  claim (result is not none) == (is_plain and 1 <= value <= 999_999)
+  claim if result is some(number) { number == value }
+
+  ShiftNumber.of(try digits.parse_digits(10))
 }
 
 pub type Outcome = started | already_over | needs_a_yes
 
 // Starts a link's shift, unless it's this one and is over, or this one is in progress.
 pub fn follow_link(edit shift: Shift, number: ShiftNumber) -> Outcome {
+  spec was_over = every flight in Flight.all { (old shift).round(flight).is_over() }
+  claim (result == :already_over) == (was_over and old shift.number == number)
+  claim (result == :needs_a_yes) == old shift.is_in_progress()
+  claim if result == :started { shift == Shift(number) } else { shift == old shift }
+  claim result == :needs_a_yes or shift.number == number
+
+  // A link never costs a sign or a hint while anyone is waiting.
+  claim every flight in Flight.all {
+    round = (old shift).round(flight)
+    was_over or (round.signs.is_empty() and round.hints.is_empty()) or shift == old shift
+  }
+
   if shift.number == number and shift.next_flight(:dawn) is none { return :already_over }
   if start_afresh(edit shift, number, none) { :started } else { :needs_a_yes }
+}
+
+// Whatever the sender has played, a friend on the shift that their link names has their passengers.
+pub proof fn a_friend_gets_the_same_passengers(address: Text, sent: Shift, played: Shift) {
+  require read_link(link_to(address, sent.number)) == :to(played.number)
+  claim every flight in Flight.all {
+    played.round(flight).passengers == sent.round(flight).passengers
+  }
 }

@@ -13,7 +13,11 @@ pub view Question() {
 // Stet drops the second half of a double click for half a second. The yes also counts clicks, for a
 // player whose double clicks are slower than that.
 view Stakes(shift: Shift, next: ShiftNumber) {
-  <dialog.AlertDialog aria-labelledby="question" aria-describedby="stakes" on.close={game.keep_shift()}>
+  <dialog.AlertDialog
+    aria-labelledby="question"
+    aria-describedby="stakes"
+    on.close={game.keep_shift()}
+  >
     <h2 id="question">"Clear shift {shift.number}?"</h2>
     <p id="stakes">
       "Shift {shift.number} has {shift.total_signs().with_noun("sign", "signs")} and "
