@@ -24,11 +24,14 @@ pub fn distance(sign: [u8], name: [u8]) -> Int {
   // letters. It's overwritten in place, since a hint can ask for 90,000 distances.
   var row = List.filled_by(name.size, j => j + 1)
   for i, letter in sign {
+    // The row is that of the sign's letters so far.
     invariant every j in 0..name.size { row[j] == fewest(sign[..i], name[..j + 1]) }
 
     var corner = i, left = i + 1
     for j, wanted in name {
       invariant corner == fewest(sign[..i], name[..j]) and left == fewest(sign[..i + 1], name[..j])
+
+      // The start of the row has taken in this letter.
       invariant every k in 0..j { row[k] == fewest(sign[..i + 1], name[..k + 1]) }
 
       // The rest of the row is still that of the letter before.

@@ -18,19 +18,10 @@ pub fn link_to(address: Str, number: ShiftNumber) -> Text {
   claim result == "{page_of(address)}?shift={number}"
   claim read_link(result) == :to(number)
 
-  page = page_of(address)
-  link = "{page}?shift={number}"
-  spec digits = decimal(number)
-  spec query = "shift=" + digits
-  proof number_reads_back(number, 0)
-  prove every digit in digits { '0' <= digit <= '9' }
-  prove link == page + ['?'] + query
-  prove not link.has('#')
-  proof cut_join(link, '#', [])
-  proof cut_join(page, '?', query)
-  prove link.cut('#').0.cut('?').1 == some(query)
-  proof query_reads_back(digits)
-  link
+  // The page has no `?`, so the link's query is just what's added here.
+  proof cut_join(page_of(address), '?', "shift=" + decimal(number))
+  proof query_reads_back(decimal(number))
+  "{page_of(address)}?shift={number}"
 }
 
 proof fn query_reads_back(digits: [u8]) {
@@ -38,12 +29,8 @@ proof fn query_reads_back(digits: [u8]) {
   claim url.params_of("shift=" + digits) == [url.SpecParam { name: "shift", value: digits }]
 
   spec query = "shift=" + digits
-  prove not query.has('&')
-  cut_join(query, '&', [])
   prove query.parts('&') == [query]
-  prove url.encoded_pairs(query) == [query]
   prove query == "shift" + ['='] + digits
-  cut_join("shift", '=', digits)
   has_nothing_to_decode("shift")
   has_nothing_to_decode(digits)
 }

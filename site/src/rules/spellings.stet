@@ -8,8 +8,10 @@ pub fn spellings(flight: Flight) -> List<Text> {
 
   var found = Set<Text>(), starts: List<Text> = [""]
   for size in 0..flight.longest {
-    // Names grow a letter at a time, and every spelling that's no longer than this has been found.
+    // Names grow a letter at a time.
     invariant are_all_starts(flight, size, starts)
+
+    // Every spelling that's no longer than this has been found.
     invariant every word: Text {
       found.has(word) == (flight.could_have(word) and word.size <= size)
     }
