@@ -128,6 +128,14 @@ test "on a phone, the field and the worst case are seen together, and the keys s
   expect tab.bounding_boxes(css(".keys button")) == keys
 }
 
+test "on a phone, a bad link's notice doesn't keep the worst case out of sight" {
+  tab = open_tab("/?shift=7x")
+  tab.resize(390, 700)
+  for key in "kim".chars { tab.press("{key}") }
+  expect overfull_panels(tab) == [] and tab.count(css(".alert")) == 1
+  expect is_in_sight(tab, ".forecast") and is_in_sight(tab, "#sign")
+}
+
 test "on any flight, no worst case or complaint moves the keys, however narrow the screen" {
   set_time_limit(120s)
   tab = open_tab("/")
