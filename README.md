@@ -22,7 +22,7 @@ It's written in Stet, whose pages are experimental, and it has been tried only i
 
     stet run --watch    # serves it at http://127.0.0.1:8080, and needs Node 22.15 or later
     stet test           # runs the tests, some of them in Chromium
-    stet test --scripts # also runs the three scripts in test/, which need Python 3.10
+    stet test --scripts # also runs the four scripts in test/, which need Python 3.10
     stet prove          # proves the claims
     stet release        # writes the site to site/dist
 
@@ -102,6 +102,8 @@ site/src/views. The proofs are about calls that return, and they stop at the edg
 | A worst case is exact | It's the largest group that would answer the sign alike, among any one waiting traveler's listed names, or their spellings on a sealed flight. A sign is said to tell nothing exactly when it's none of those, and each traveler's would all answer it alike. | forecast, hint, round |
 | The ending is honest | A line-up's top row spells the sign, its bottom row spells the name, and it marks as many edits as the answer. "Names left" counts the names that fit that traveler's answers up to that sign. | lineup, round |
 | A shift isn't lost unasked | A shift that has a sign or a hint, and someone waiting on any flight, is replaced exactly when the yes was for that shift as it now stands. Otherwise it's left as it was. One with no moves, or with everyone met, is replaced at once. | shift |
+| A link carries just a shift's number | A link is the address up to its query or fragment, then `?shift=` and the number, and it reads back as that number. Two shifts with that number have the same lists and travelers, whatever has been played. A link's number is accepted exactly when it's plain digits worth 1 to 999,999. | link |
+| A link loses no shift in progress | It needs a yes exactly when a shift is in progress, and leaves that one as it was. It leaves its own shift alone if that's over, and otherwise starts it afresh. | link |
 | The stars are earned | A flight has none until everyone is met, and then has each exactly when its goal was reached. Its count of stars uses its own par. A shift is over exactly when all its flights are, and the next flight passes over only finished ones. | stars, shift |
 
 The compiler also keeps the page from reading a waiting traveler's name, from putting a hint together
@@ -120,7 +122,12 @@ These are only tested:
   and stars.
 - That the worst-case line is given the notebook that's on show, and is left out for a refused sign.
 - That the page starts a shift only by the proved rule, and passes on a yes only when the player has given
-  one (views/report.tests and two_tabs.tests).
+  one (views/report.tests, links.tests and two_tabs.tests).
+- Finding the number among whatever else an address has, opening on Korima, the notice about a bad link,
+  and that a reload or Back doesn't follow a link again (rules/link.tests and links.tests).
+- That the report copies the link for its own shift and the page's own address (views/share.tests), and
+  that when Chromium refuses, the link is in sight at 320 pixels and a click or Tab selects it
+  (test/copy_link.py).
 - All that the page draws, and its handlers, including that they pass the rules the right traveler
   and flight. Page tests read back the answers, the sorted list, the notebook, the worst case, the
   hint, the line-ups and the report, both against examples and against a plain model of generated
@@ -164,10 +171,14 @@ range, that a view asks about a traveler and a turn that exist, and that some sp
 - A yes covers a shift only as the question showed it. If another tab has played on, the question is
   put again with the new figures. If that tab has finished the shift or started one, it's dropped.
 - A link starts a shift as the report does, so it asks first if one is in progress, even with the same
-  number. Keeping the shift drops the link.
+  number. Keeping the shift drops the link, and so does a reload while the question is open.
+- A good link is taken out of the address as the page opens, so the address bar isn't a link to send. A
+  bad one stays there for as long as its notice, which outlasts a reload, a hint and a refused sign.
+- If an address has `shift` twice, the first counts.
 - Moves that the browser couldn't save are known only to their own tab, so no other asks about them.
-- A save that can't be read is replaced by shift 1, with a notice. Its text stays in the browser, under
-  "shift.unread". A sign that hasn't been held up isn't saved, and doesn't follow you to another flight.
+- A save that can't be read is replaced by shift 1, or by a link's shift, with a notice. Its text stays
+  in the browser, under "shift.unread".
+- A sign that hasn't been held up isn't saved, and doesn't follow you to another flight.
 - A save holds the shift's number and the moves, and not the names. Changing the generator or the
   table of flights would change the names in saved shifts, so a test pins the lists and travelers
   of the first and last shifts.
@@ -182,4 +193,5 @@ It leaves out these:
 - dialog.confirm can't change its words when another tab plays on, so the question before clearing a
   shift is a dialog.AlertDialog.
 - widgets/shortcuts is for commands, and the only keys here are the letters of the sign.
-- widgets/toasts would put a refusal far from the field that it's about.
+- widgets/toasts would put a refusal far from the field that it's about, and a link that has to be
+  copied by hand needs to stay beside its button.
