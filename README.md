@@ -83,28 +83,32 @@ The owner has also decided these:
 ## The rules, and what's proved
 
 The rules are in site/src/rules, the page's state is in site/src/game.stet, and what's drawn is in
-site/src/views. The proofs are about calls that return, and they stop at the edge of site/src/rules.
+site/src/views. The proofs cover only the rules, and don't rule out a hang or a crash. That the page
+uses each rule rightly is only tested.
+
+Below, a *round* is the play on one flight, and a traveler's *candidates* are the listed names that fit
+all of their answers. Travelers with the same candidates share a *pool* on the passenger list.
 
 | Rule | Proved | Where |
 |-|-|-|
 | Each answer is exact | Some list of that many single-letter edits turns the sign into the name, and no shorter list does. Each traveler answers every sign in that way up to their own name, and none after it. | distance, edits, round |
 | Names come from the list, and stay fixed | A list has its flight's number of different names, and each is a spelling that can be held up. The travelers are the promised number of different people on it. No sign or hint changes the list or a name. | passengers, round |
 | A sign is read as it was typed | Up to ten letters from A to Z, in either case, are read as just those capitals. | sign |
-| A round replays as it was played | It has the passengers of its shift number and flight, and just the signs and hints that were played on that flight, in order. A repeat, or a move after everyone is met, isn't counted. | shift, round |
+| A round replays as it was played | A saved round has the passengers of its shift number and flight, and just the signs and hints that were played on that flight, in order. A repeat, or a move after everyone is met, isn't counted. | shift, round |
 | A traveler tells only the number | A round gives out a name only once it's been held up. Two rounds with the same list, signs, hints and answers agree on who's been met, the candidates, the list's pools, the names left, a sign's worst case, the hint and the stars. | round, secrecy |
-| A sealed list stays sealed | Two rounds on a flight with the same signs and answers have the same notes, and on a sealed flight the same worst case for any sign, whatever their lists, travelers and hints. | secrecy |
+| A sealed list stays sealed | The notebook and a sealed flight's worst-case line depend only on the flight, the signs and the answers, and never on the list or on hints. | secrecy |
 | Crossing off is fair | The candidates are exactly the listed names that fit all of a traveler's answers, and their real name is always one. Each waiting traveler is in a pool that has just their candidates, and each name is sorted under the answer that it would give, which has just one group. | clues, round, sorting |
-| A hint is the best on offer | There's a hint exactly when one has been taken since the last sign and someone is waiting. No offer has a smaller worst case, counting every waiting traveler, and a tie goes to a possible name. The number beside each offer is its worst case. | hint, dispatch, round |
+| A hint is the best on offer | There's a hint exactly when one has been taken since the last sign and someone is waiting. No offer has a smaller worst case, counting every waiting traveler, and a tie goes to a possible name. The number beside each offer is its worst case. A hint counts listed names, even on a sealed flight. | hint, dispatch, round |
 | A hint is worth its star | No listed name that fits a waiting traveler's answers has a smaller worst case than the hint's sign, and the best of those names is on offer. | dispatch, round |
 | A hint helps | The offers are different, valid signs that haven't been used, with a possible name for each waiting traveler. None leaves anyone more candidates than its number. The best one meets someone or crosses off a name, and puts none back, so following hints finishes a flight. | round, progress |
 | The notebook is exact | A traveler's spellings are just the words that could be a name and would have given all of their answers, each once and in order, whichever earlier notes were used to save time. Their real name is always one. They're listed exactly when there are eight or fewer. There's a length exactly when they all have it. A tile's least and most are those of the spellings, and a box has just the letters that they have in that place, in order. Each note on order is true of them all. | spellings, notes, orders, round, shift |
-| A verdict is fair | A word counts as a possible name exactly when it's a spelling, and is faulted exactly when it would have given a different answer. | flights, clues |
-| A worst case is exact | It's the largest group that would answer the sign alike, among any one waiting traveler's listed names, or their spellings on a sealed flight. A sign is said to tell nothing exactly when it's none of those, and each traveler's would all answer it alike. | forecast, hint, round |
+| A verdict is fair | The notebook judges spellings, and no other word. It rules one out exactly when a traveler of that name would have given a different answer. | flights, clues |
+| A worst case is exact | The line above the field gives the largest group that would answer the sign alike, among any one waiting traveler's candidates, or their spellings on a sealed flight. It says that a sign would tell nothing exactly when the sign could neither rule out any of those nor meet anyone. | forecast, hint, round |
 | The ending is honest | A line-up's top row spells the sign, its bottom row spells the name, and it marks as many edits as the answer. "Names left" counts the names that fit that traveler's answers up to that sign. | lineup, round |
 | A shift isn't lost unasked | A shift that has a sign or a hint, and someone waiting on any flight, is replaced exactly when the yes was for that shift as it now stands. Otherwise it's left as it was. One with no moves, or with everyone met, is replaced at once. | shift |
-| A link carries just a shift's number | A link is the address up to its query or fragment, then `?shift=` and the number, and it reads back as that number. Two shifts with that number have the same lists and travelers, whatever has been played. A link's number is accepted exactly when it's plain digits worth 1 to 999,999. | link |
-| A link loses no shift in progress | It needs a yes exactly when a shift is in progress, and leaves that one as it was. It leaves its own shift alone if that's over, and otherwise starts it afresh. | link |
-| The stars are earned | A flight has none until everyone is met, and then has each exactly when its goal was reached. Its count of stars uses its own par. A shift is over exactly when all its flights are, and the next flight passes over only finished ones. | stars, shift |
+| A link carries just a shift's number | A link is the page's address, cut at any `?` or `#`, and then `?shift=` and the number. Unaltered, it reads back as that number. On one version of the page, that number always gives the same lists and travelers, whatever has been played. Text is accepted as a number exactly when it's plain digits worth 1 to 999,999, but picking that text out of any other address is only tested. | link |
+| A link loses no shift in progress | If a shift is in progress, a link changes nothing and needs a yes. If the link is to the saved shift and that's finished, it's left alone. In every other case the link's shift starts afresh, which replaces a finished one without asking. | link |
+| The stars are earned | A flight has none until everyone is met. It then has one for that, one for keeping to its own par and one for taking no hints. A shift is over exactly when all its flights are, and going on to the next flight skips only finished ones. | stars, shift |
 
 The compiler also keeps the page from reading a waiting traveler's name, from putting a hint together
 itself, and from playing a move anywhere but in game.stet. Code in site/src/rules can read the names,
@@ -117,7 +121,7 @@ These are only tested:
 - That the generator finishes, which the proofs about a shift assume, and that it still gives the
   names it always has (shifts 1 and 999,999).
 - Which nonsense signs a hint offers, that its table is short, and how few hints finish a flight.
-- That a shift with a move in its log always has a sign or a hint to show for it.
+- That a shift counts as in progress only if it has a sign or a hint to lose.
 - Which signs get a note on order, where each name goes on the list, and the sums of a shift's signs
   and stars.
 - That the worst-case line is given the notebook that's on show, and is left out for a refused sign.
@@ -145,11 +149,13 @@ These are only tested:
   without moving the keys (screens.tests). A phone's own keyboard hasn't been tried.
 - That the focus can be seen on the first screen (test/focus.py).
 - That typing and holding up a sign on Vasiro take at most three times as long after 100 signs as after
-  one (test/speed.py). In Chromium they take about 5 ms and 20 ms.
+  one (test/speed.py). In Chromium they take about 5 ms and 20 ms. That leaves out the sign that ends the
+  flight, which can then take over a second (see REVIEWS.md).
 
 A hint's speed was only measured, by hand. The first on Vasiro, which is the slowest, opens in about
 55 ms in Chromium, and in about 220 ms with the processor slowed four times. So was a reload, which has
-to work through every answer again: 100 signs on Vasiro that rule out almost nothing add about 100 ms.
+to work through every answer again: 100 signs on Vasiro that rule out almost nothing add about 100 ms
+while someone is waiting, and about a second once the flight is over.
 
 These are checked as the page runs: that a typed or saved sign is valid, that a shift's number is in
 range, that a view asks about a traveler and a turn that exist, and that some spelling fits.
