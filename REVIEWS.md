@@ -56,3 +56,55 @@ I saw each of these. README.md or the ticket allows them, but they could hurt a 
    said that it couldn't save.
 5. **Some additions spoil a link.** `?shift=7?utm=x`, `?shift=7/` and `?shift=7.` open the saved shift, with
    the notice about a bad link. The ticket refuses "any other N", but also ignores what a chat app adds.
+
+## 2027-01-09, of 4efa771
+
+I found no new bug. The code hasn't changed since the review above, so its bug and its questions are
+still open.
+
+### What I tried
+
+I looked where that review didn't. All but the last item was on the built page, in Chromium.
+
+- An emulated touch screen, which gets larger text and buttons, at 320, 360 and 390 pixels. Double taps
+  and double clicks on 13 controls, some of which put Hint or "Hold it up" under the finger.
+- Keys that queue up on a slowed processor, a held Enter, an input method, odd pasted text, moving the
+  caret, and undo. The next shift's number in German, French and Arabic browsers.
+- Back to a cached page after another tab had changed the shift, a frozen tab, a store that's cleared
+  during play, and one that throws whenever it's touched.
+- Copying a link on a secure page and over plain HTTP, and pasting it. Nine more odd addresses.
+- Paging and sorting a long log, high contrast, and what Chromium gives a screen reader.
+- 1,900 random steps in two tabs, one of them by touch. Nothing crashed, the two boards always agreed,
+  and no shift in progress was cleared without a yes.
+- The generator on 20,000 shifts, where travelers came evenly from all parts of their lists, and hints
+  alone on every flight of 300 shifts, which always finished within nine signs.
+
+I didn't try another browser, a real phone or a real screen reader.
+
+### For the owner to decide
+
+I saw each of these, all but the last in shift 1. None breaks an owner's rule, but they could hurt a player.
+
+1. **A screen reader isn't told whose names are whose on an open list.** On Zuremal, hold up ZUREMALJAM.
+   The screen shows three names under "Sun hat". A screen reader gets "Beard and Headphones: 15 names
+   fit", "Sun hat: 3 names fit" and "Crossed off", and only then all 30 names, in alphabetical order.
+   Each of the 18 says "still fits", but not for whom, and comes under the heading "Crossed off".
+2. **On a phone, picking a tile can put Hint under the finger.** At 390 by 700, hold up SAL on Vasiro,
+   scroll the last traveler's tiles to the middle of the screen, and tap V. The page jumps, and "Hint
+   (costs a star)" is where V was. A double tap is safe, but a second tap 0.8 s later spends the star.
+3. **Enter after the page's own keys doesn't hold up the sign.** Click M, I, R, A and K, and press Enter.
+   The sign becomes MIRAKK, since K has the focus. After "Blank", Enter does nothing. After a picked
+   name or tile, Enter does hold it up.
+4. **The page's own keys ignore the caret.** Type MIRXAK, put the caret after the X, and click the key
+   that rubs out. That leaves MIRXA, and not MIRAK. A letter's key also goes on the end.
+5. **An emptied field is a blank sign.** Type K, Backspace and Enter, and a blank is spent. Ctrl+Z just
+   after a sign, and then Enter, spends one too. The field and the button do say "blank" first.
+6. **On a phone, the next flight opens below its briefing and its par.** At 390 by 700, meet MIRAK by
+   tapping it on the list, and tap "Meet the 09:15 from Selvadi". The page stays scrolled down, so that
+   flight's instructions, its par and the count of signs are out of sight while it's played.
+7. **The log can scroll sideways at 320 pixels.** On a touch screen, hold up WWWWWWWWWW, MUJU and LUJ on
+   Zuremal. The log is then 15 pixels too wide for its frame, though the page isn't. README.md says that
+   the page fits, and screens.tests checks the log, but not with a touch screen's larger text.
+8. **Hints alone often miss Heviron's par.** Following every hint went over par there in 49 of shifts 1
+   to 300, such as shift 24. It did in 9 on Selvadi, 3 on Korima, 1 on Zuremal and none on the sealed
+   flights. README.md allows for an unlucky list, but such a player loses two stars and not one.
