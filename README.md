@@ -50,6 +50,10 @@ The owner has also decided these:
   never a yes. If the shift is untouched or over, the new one starts at once.
 - **A hint weighs every listed name that still fits** anyone who is waiting, on open and sealed lists
   alike, and the best of those is always on offer. It opens without a wait that a player would notice.
+- **A second tap never takes a hint.** For two seconds after a tap or click on anything else, Hint ignores
+  another on the same spot of the screen, which means within 24 pixels. The page can't know what was
+  meant, so that's all it goes by: a stray tap that's later or further off still costs the star, and one
+  that's meant has to be made again. A key always works.
 - **Zuremal's par is 6,** in saved shifts too. An unlucky list can still put a par out of reach.
 - **A hint may show names from a sealed list.** That is what the star buys. Its numbers count listed
   names, and on a sealed flight it says so. Taking one changes nothing in the notebook, which is free.
@@ -147,6 +151,8 @@ These are only tested:
   behind the other (two_tabs.tests).
 - That the page and its dialogs fit a screen from 320 pixels wide, and that the worst case stays in sight
   without moving the keys (screens.tests). A phone's own keyboard hasn't been tried.
+- That a second tap or click doesn't take a hint, and that other presses do (stray_hint.tests). The touch
+  screen is Chromium's imitation of one.
 - That the focus can be seen on the first screen (test/focus.py).
 - That typing and holding up a sign on Vasiro take at most three times as long after 100 signs as after
   one (test/speed.py). In Chromium they take about 5 ms and 20 ms. That leaves out the sign that ends the

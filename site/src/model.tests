@@ -1,6 +1,6 @@
 // Plays generated rounds on the page, and compares what it shows with a plain model. The rules are
 // proved, so this is for a view that asks them about the wrong traveler, flight or turn.
-import test_tabs { BrowserTab, css }
+import test_tabs { BrowserTab, css, wait }
 import ./helpers { go_to, hold_up, logged, open_shift }
 import ./rules/distance { distance }
 import ./rules/flights { Flight }
@@ -158,6 +158,8 @@ fn has_in_order(name: Str, letters: Str) -> Bool {
 
 // Takes a hint, checks its table, and returns the sign that it recommends.
 fn checked_hint(tab: BrowserTab, model: Model) -> Text {
+  // Any sooner after another click, the page would compare their spots, which needs Chromium.
+  wait(3s)
   tab.click(css("#hint"))
   offers = tab.texts(css(".offers tbody td:first-child")).map(sign => sign.replace("blank", ""))
   expect tab.texts(css(".offers .bar")) == offers.map(sign => "{model.most_left(sign)}")

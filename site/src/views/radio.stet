@@ -5,6 +5,7 @@ import extra/data_table
 import widgets/dialog
 import ../game
 import ../rules/dispatch { Hint }
+import ../taps
 import ./words { SignText, sign_in_words }
 
 pub view Radio() {
@@ -26,10 +27,14 @@ pub view Radio() {
     game.suggest(sign)
   }
 
+  // A stray tap doesn't take the focus either, or the Enter that's meant for the sign would come
+  // here.
   <button
     type="button"
     id="hint"
+    on.mousedown={if taps.is_stray(event) { event.prevent_default() }}
     on.click={
+      if taps.is_stray(event) { return }
       game.take_hint()
       @is_open = true
     }
