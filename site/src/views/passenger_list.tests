@@ -1,7 +1,7 @@
 // The first list is AKIMI AROM ILIKARI KIM KIMAKOL KIROM LOMOLO MIKIR MIRAK MIRAMIR MIRIK MOROMIR
 // RIKA RILOMAK ROKOLIR, and the traveler is MIRAK.
 import test_tabs { BoundingBox, BrowserTab, css, open_tab, wait }
-import ../helpers { go_to, hold_up }
+import ../helpers { go_to, hold_up, line, open_after }
 
 with test_tabs
 
@@ -71,6 +71,25 @@ test "travelers who have answered alike share their names, and the forecast take
   // Six of the fifteen have four letters, and only two of the three share a length.
   tab.click("Blank")
   expect tab.texts(css(".forecast b")) == ["6 names"]
+}
+
+test "a screen reader and Tab get each name under its own heading, in the screen's order" {
+  tab = open_after("Zuremal", ["ZUREMALJAM"])
+  read = tab.texts(css(".sheet :is(h3, .name)"))
+  expect read[0] == "Beard and Headphones: 15 names fit"
+  expect read[1..16].has("MUJU") and read[1..16].has("LUJ")
+  expect read[16..21] == ["Sun hat: 3 names fit", "EREMEJ", "LARAJA", "REMUZAR", "Crossed off"]
+  expect read[21..].size == 12 and read[21..] == tab.texts(css(".crossed_off"))
+
+  tab.type("Your sign", "LUJ")
+  expect line(tab, ".sheet :is(h3, .name)")
+    .contains("3 names fit LARAJA EREMEJ REMUZAR Crossed off")
+  tab.focus(tab.texts(css(".possible"))[14])
+  for (name, edits) in [("LARAJA", 4), ("EREMEJ", 5), ("REMUZAR", 6)] {
+    tab.press("tab")
+    expect tab.is_focused(name)
+      and tab.attribute(name, "aria-description") == "would answer {edits}"
+  }
 }
 
 // test/twins.py compares all of the HTML, on every open flight and after signs too.
