@@ -6,6 +6,7 @@ import ./rules/distance { distance }
 import ./rules/flights { Flight }
 import ./rules/helpers as rule_helpers { travelers_of }
 import ./rules/shift { Shift, ShiftNumber }
+import ./views/cast { look_of }
 
 with test_tabs
 
@@ -88,17 +89,54 @@ fn expect_bubbles(tab: BrowserTab, model: Model, sign: Str) {
   })
 }
 
-fn expect_list(tab: BrowserTab, model: Model) {
-  crowds = model.crowds()
-  expect tab.texts(css(".sheet .possible"))
-    == model.list.filter(name => crowds.any(crowd => crowd.has(name)))
-  expect tab.texts(css(".sheet .met")).sorted()
-    == model.wanted.filter(name => model.signs.has(name)).sorted()
+data Section { heading: Text, names: List<Text> }
 
-  draft = tab.value("Your sign")
-  for name in model.waiting() {
-    expect tab.attribute(css(".sheet .possible", text: name), "aria-description")
-      == "would answer {distance(draft, name)}"
+// An open list, from top to bottom.
+fn Model.sections(self, draft: Text?) -> List<Section> {
+  var sections = List<Section>()
+  for crowd in Set.of(@crowds()) {
+    looks = List
+      .filled_by(@wanted.size, traveler => traveler)
+      .filter(traveler => crowd.has(@wanted[traveler]))
+      .map(traveler => look_of(@flight, traveler).label)
+    who = if looks.size == 3 { "All three" } else { looks.join(" and ") }
+    sections.push(Section {
+      heading: "{who}: {crowd.size.with_noun("name fits", "names fit")}",
+      names: crowd.sorted_by(name => draft.map(sign => distance(sign, name)) else 0),
+    })
+  }
+
+  met = @wanted.filter(name => @signs.has(name))
+  rest = @list.filter(name => not met.has(name) and not sections.any(it => it.names.has(name)))
+  sections.push(Section { heading: "Met", names: met })
+  sections.push(Section { heading: "Crossed off", names: rest })
+  sections.filter(section => not section.names.is_empty())
+}
+
+// Reads the list as a screen reader does, in the document's order.
+fn expect_list(tab: BrowserTab, model: Model, draft: Text?) {
+  sections = model.sections(draft)
+  expect tab.texts(css(".sheet > :not([aria-hidden=true])"))
+    == sections.flat_map(section => List.filled(1, section.heading) + section.names)
+  expect tab.texts(css(".sheet h3")) == sections.map(section => section.heading)
+
+  // The names that are drawn in each way, and said to be each thing.
+  var alike = Map<(Text, Text), List<Text>>()
+  for section in sections {
+    for name in section.names {
+      marks: (Text, Text) = match (section.heading[..], draft) {
+        ("Met", _) => ("met", "met")
+        ("Crossed off", _) => ("crossed_off", "crossed off")
+        (_, some(sign)) => ("possible", "would answer {distance(sign, name)}")
+        (_, none) => ("possible", "still fits")
+      }
+
+      alike.get_or_insert(marks, []).push(name)
+    }
+  }
+
+  for marks, names in alike {
+    expect tab.texts(css(".sheet .{marks.0}[aria-description='{marks.1}']")) == names
   }
 }
 
@@ -218,8 +256,13 @@ fn play_and_compare(number: ShiftNumber, chosen: Flight, steps: [Step]) {
     expect_bubbles(tab, model, sign)
     if model.waiting().is_empty() { break }
     expect_log(tab, model)
+    if chosen.access == :open { expect_list(tab, model, none) }
     expect_forecast(tab, model)
-    if chosen.access == :open { expect_list(tab, model) } else { expect_notes(tab, model) }
+    if chosen.access == :open {
+      expect_list(tab, model, tab.value("Your sign"))
+    } else {
+      expect_notes(tab, model)
+    }
   }
 
   for name in model.waiting() {

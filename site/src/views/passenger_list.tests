@@ -92,6 +92,20 @@ test "a screen reader and Tab get each name under its own heading, in the screen
   }
 }
 
+test "on every open flight, the list is read in the order that it's drawn, whatever is lettered" {
+  set_time_limit(120s)
+  (origin, signs) =
+    each(("Korima", "KIM"), ("Selvadi", "RESAD"), ("Zuremal", "MUJA LUJ"), ("Heviron", "HELIO"))
+  tab = open_after(origin, signs.words().list())
+  for draft in [none, some("MIR"), some("LEVEL")] {
+    if draft is some(sign) { tab.type("Your sign", sign) }
+    wait(1s)
+    boxes = tab.bounding_boxes(css(".sheet > *"))
+    expect boxes
+      == boxes.sorted_by(box => (box.y.to_int_clamped(-9999, 9999), box.x.to_int_clamped(0, 9999)))
+  }
+}
+
 // test/twins.py compares all of the HTML, on every open flight and after signs too.
 test "before any sign, the traveler's name is drawn like the other fourteen" {
   tab = open_tab("/")
