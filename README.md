@@ -22,7 +22,7 @@ It's written in Stet, whose pages are experimental, and it has been tried only i
 
     stet run --watch    # serves it at http://127.0.0.1:8080, and needs Node 22.15 or later
     stet test           # runs the tests, some of them in Chromium
-    stet test --scripts # also runs the four scripts in test/, which need Python 3.10
+    stet test --scripts # also runs the five scripts in test/, which need Python 3.10
     stet prove          # proves the claims
     stet release        # writes the site to site/dist
 
@@ -38,6 +38,7 @@ These must always hold:
   rules out their real name, and never keeps a spelling or a letter that the answers rule out.
 - On a sealed flight, the notebook and the worst-case line depend only on the flight, the signs and the
   answers, never on which names are listed.
+- A screen reader is told the same about every listed name as the screen shows, and no more.
 - Whoever plays a link's shift gets the same passengers as the player who sent it.
 - A link tells nothing of a shift but its number: no name, sign or star.
 
@@ -65,6 +66,8 @@ The owner has also decided these:
   its least and most. Only an unsettled tile can be pressed. Once the spellings all have one length, it
   shows that, the notes on order for every sign so far, and a box of the possible letters for each
   place. When eight or fewer fit, it lists them. Letters and spellings are in alphabetical order.
+- **An open list is read in the screen's order,** by a screen reader and by Tab. Each name comes once,
+  under its own heading, and while a sign is lettered, one that still fits says what it would answer.
 - **Picking a spelling or a listed name letters it,** ready for Enter, and Backspace then rubs out its
   last letter.
 - **A sign's worst case** is the most that it could leave for any one waiting traveler: spellings on a
@@ -140,6 +143,8 @@ These are only tested:
   and flight. Page tests read back the answers, the sorted list, the notebook, the worst case, the
   hint, the line-ups and the report, both against examples and against a plain model of generated
   rounds (model.tests). They read the words that are meant for a screen reader, but none has been tried.
+- That an open list is read in the order that it's drawn (views/passenger_list.tests), and that its names
+  slide to their places (test/sliding.py). In a browser without `moveBefore`, some may jump instead.
 - That the page itself gives nothing away, and doesn't show a sealed list. On each flight, two shifts
   whose travelers answer alike have to get the same words, and on two flights the same main
   attributes (views/gate.tests).

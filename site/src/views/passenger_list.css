@@ -5,6 +5,7 @@
   --gutter: 0rem;
   --cell: calc((100% - var(--gutter)) / 5);
   position: relative;
+  isolation: isolate;
   container-type: inline-size;
   height: calc(var(--lines) * var(--step));
 }
@@ -36,7 +37,9 @@ h3 :global(.portrait) { width: 1.45rem; height: 1.45rem }
   text-indent: 0.5rem;
 }
 
+/* A name slides in front of the headings and bands that come after it. */
 .name {
+  z-index: 1;
   left: calc(var(--gutter) + var(--column) * var(--cell));
   width: calc(var(--cell) - 3px);
   height: calc(var(--step) - 6px);

@@ -16,9 +16,11 @@ pub view PassengerList() {
     }
   </p>
   <div class="sheet" class.sorted={game.lettered is not none} style.--lines={@sheet.lines}>
-    for (line, label) in @sheet.labels key line { <Caption line={line} label={label}/> }
-    for name in game.round.passengers.list {
-      if @sheet.places.get(name) is some(place) { <Name name={name} place={place}/> }
+    for item in @sheet.items key item.key() {
+      match item {
+        :label(line, label) => <Caption line={line} label={label}/>
+        :name(name, place) => <Name name={name} place={place}/>
+      }
     }
   </div>
 }

@@ -12,18 +12,26 @@ pub data Place { line: Int, column: Int, standing: Standing, edits: Int? }
 
 pub type Label = pool(Pool) | group(edits: Int, lines: Int) | title(Text)
 
-pub type Sheet {
-  pub readonly lines: Int,
-  pub readonly labels: List<(Int, Label)>,
-  pub readonly places: Map<Text, Place>,
+pub type Item = label(line: Int, label: Label) | name(name: Text, place: Place)
+
+// A name keeps its element wherever it goes.
+pub fn Item.key(self) -> Text {
+  match self {
+    :label(line, _) => "line {line}"
+    :name(name, _) => name
+  }
 }
 
+// The items run from left to right and then down, which is how a screen reader and Tab take them.
+pub type Sheet { pub readonly lines: Int, pub readonly items: List<Item> }
+
 pub fn Sheet.new(round: Round, sign: Text?) -> Sheet {
-  var sheet = Sheet { lines: 0, labels: [], places: Map() }
+  var sheet = Sheet { lines: 0, items: [] }
   for pool in pools(round) { sheet.add_pool(pool, sign) }
 
   sheet.add_section("Met", round.names_met(), :met)
-  rest = round.passengers.list.filter(name => not sheet.places.has(name))
+  placed = Set.of(sheet.items.map(item => item.key()))
+  rest = round.passengers.list.filter(name => not placed.has(name))
   sheet.add_section("Crossed off", rest, :crossed_off)
   sheet
 }
@@ -32,7 +40,7 @@ fn Sheet.add_pool(edit self, pool: Pool, sign: Text?) {
   @add_heading(:pool(pool))
   lettered = sign else return @add_names(pool.names, :possible)
   for group in groups(lettered, pool.names) {
-    @labels.push((@lines, :group(group.edits, group.names.size.ceil_div(columns))))
+    @items.push(:label(@lines, :group(group.edits, group.names.size.ceil_div(columns))))
     @add_names(group.names, :possible, edits: group.edits)
   }
 }
@@ -44,13 +52,14 @@ fn Sheet.add_section(edit self, title: Str, names: [Text], standing: Standing) {
 }
 
 fn Sheet.add_heading(edit self, take label: Label) {
-  @labels.push((@lines, label))
+  @items.push(:label(@lines, label))
   @lines += 1
 }
 
 fn Sheet.add_names(edit self, names: [Text], standing: Standing, edits: Int? = none) {
   for at, name in names {
-    @places[name] = Place { line: @lines + at / columns, column: at % columns, standing, edits }
+    place = Place { line: @lines + at / columns, column: at % columns, standing, edits }
+    @items.push(:name(name, place))
   }
 
   @lines += names.size.ceil_div(columns)
