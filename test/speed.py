@@ -1,7 +1,6 @@
 #!/usr/bin/env python3
-"""Typing and holding up a sign have to stay instant on Vasiro after 100 signs, even the last sign.
-Machines differ, so this compares each with the same step after one sign, and takes the quickest of
-several tries."""
+"""Every step has to stay instant on a long flight, to its end and after. Machines differ, so this
+compares each with the same step after one sign, and takes the quickest of several tries."""
 import itertools
 import signal
 import subprocess
@@ -13,11 +12,12 @@ from chromium import open_site
 
 MOST_TIMES_SLOWER = 3
 
-# A long flight may add this much to any other step, on a machine where a sign takes SIGN_MS or less.
+# Each 100 signs may add this much to any step, on a machine where a sign takes SIGN_MS or less.
 MOST_ADDED_MS, SIGN_MS = 200, 20
 
 # These are the slowest signs, since they're as long as can be and rule out no spelling.
 NONSENSE = ["WWWWWWW" + "".join(end) for end in itertools.product("BCDEF", repeat=3)]
+MORE_NONSENSE = [start + sign[1:] for start in "XY" for sign in NONSENSE]
 
 # This sets one traveler apart, so that the three can't share all of their notes.
 PARTING_SIGN = "AWWWWWWWWI"
@@ -32,11 +32,12 @@ HELPERS = """
     await laidOut()
     return performance.now() - start
   }
+
+  while (!one(".tally")) await new Promise(requestAnimationFrame)
 """
 
 # Returns the fewest milliseconds that it took to type one of these signs, and to hold one up.
 PLAY = "async signs => {" + HELPERS + """
-  while (!one("#sign")) await new Promise(requestAnimationFrame)
   const typing = [], holding = []
   for (const sign of signs) {
     one("#sign").value = sign
@@ -49,27 +50,63 @@ PLAY = "async signs => {" + HELPERS + """
   return [Math.min(...typing), Math.min(...holding), one(".tally b").textContent]
 }"""
 
-FINISH = "async name => {" + HELPERS + """
-  while (!one("#sign")) await new Promise(requestAnimationFrame)
-  one("#sign").value = name
-  await timed(() => one("#sign").dispatchEvent(new InputEvent("input", { bubbles: true })))
-  const time = await timed(() => one("#hold-up").click())
-  if (!one(".line-ups figcaption small")) throw "The time leaves out the line-ups."
-  return time
+# Each of these returns the milliseconds for each of its steps. This one follows a reload.
+COME_BACK = "async origin => {" + HELPERS + """
+  await laidOut()
+  const times = { "a reload": performance.now() }
+  const flight = name => [...document.querySelectorAll(".origin")].find(it => it.textContent == name)
+  times["leaving"] = await timed(() => flight("Korima").click())
+  times["coming back"] = await timed(() => flight(origin).click())
+  times["the report"] = await timed(() => one(".masthead button:last-child").click())
+  await timed(() => one(".report footer button").click())
+  return times
 }"""
 
+FINISH = "async names => {" + HELPERS + """
+  const times = { "a hint": await timed(() => one("#hint").click()) }
+  await timed(() => one("dialog footer button").click())
+  for (const name of names) {
+    one("#sign").value = name
+    await timed(() => one("#sign").dispatchEvent(new InputEvent("input", { bubbles: true })))
+    times[`holding up ${name}`] = await timed(() => one("#hold-up").click())
+  }
 
-def open_after(tab, signs):
-    log = [{"flight": "midnight", "move": {"hold_up": sign}} for sign in signs]
+  if (!one(".line-ups figcaption small")) throw "The time leaves out the line-ups."
+  let slowest = 0
+  for (const button of [...document.querySelectorAll(".line-ups button")].reverse()) {
+    slowest = Math.max(slowest, await timed(() => button.click()))
+  }
+
+  return { ...times, "any button among the line-ups": slowest }
+}"""
+
+# The longest sealed list and the longest open one.
+FLIGHTS = [("midnight", "Vasiro", "VIRIV ALOS RAVOS"), ("dusk", "Heviron", "VONELO LONIVI LEROLE")]
+
+
+def open_after(tab, signs, flight="midnight"):
+    log = [{"flight": flight, "move": {"hold_up": sign}} for sign in signs]
     tab.open_save({"number": 1, "log": log})
 
 
-def time_last_sign(tab, signs):
-    times = []
+def time_to_the_end(tab, signs, flight, origin, names):
+    tries = []
     for _ in range(3):
-        open_after(tab, signs + ["VIRIV", "ALOS"])
-        times.append(tab.run(FINISH, "RAVOS"))
-    return min(times)
+        open_after(tab, signs, flight)
+        times = tab.run(COME_BACK, origin) | tab.run(FINISH, names.split())
+        tab.load()
+        later = tab.run(COME_BACK, origin)
+        tries.append(times | {f"{step} once it's over": time for step, time in later.items()})
+    return {step: min(times[step] for times in tries) for step in tries[0]}
+
+
+def time_added(tab, flight):
+    """Gives what each 100 signs add to each step."""
+    short = time_to_the_end(tab, [PARTING_SIGN], *flight)
+    for count in [100, 300]:
+        signs = (NONSENSE + MORE_NONSENSE)[: count - 1] + [PARTING_SIGN]
+        for step, time in time_to_the_end(tab, signs, *flight).items():
+            yield f"{step}, after {count} on {flight[1]}", (time - short[step]) * 100 / count
 
 
 def time_after(tab, signs):
@@ -86,13 +123,14 @@ with tempfile.TemporaryDirectory() as scratch:
     with open_site(f"{scratch}/built") as tab:
         early = time_after(tab, [PARTING_SIGN])
         late = time_after(tab, NONSENSE[:99] + [PARTING_SIGN])
-        added = time_last_sign(tab, NONSENSE[:100]) - time_last_sign(tab, NONSENSE[:1])
+        added = [step for flight in FLIGHTS for step in time_added(tab, flight)]
 
 for step, at_first, at_last in zip(["Typing", "Holding up a sign"], early, late):
     print(f"{step} takes {at_first:.0f} ms after one sign, and {at_last:.0f} ms after 100.")
     if at_last > at_first * MOST_TIMES_SLOWER:
         sys.exit("That's too slow.")
 
-print(f"100 signs add {added:.0f} ms to the last sign.")
-if added > MOST_ADDED_MS * max(early[1] / SIGN_MS, 1):
+for step, time in sorted(added, key=lambda step: -step[1])[:5]:
+    print(f"Each 100 signs add {time:.0f} ms to {step}.")
+if max(time for _, time in added) > MOST_ADDED_MS * max(early[1] / SIGN_MS, 1):
     sys.exit("That's too slow.")
