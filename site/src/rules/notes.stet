@@ -1,6 +1,6 @@
 // Puts one traveler's answers together. Nothing here is told who they are, or which names are
 // listed.
-import ./clues { Clue, candidates, fits }
+import ./clues { Clue, candidates, fits, sifts_in_stages }
 import ./flights { Flight }
 import ./orders { Order, appear_in_order, order_in }
 import ./spellings { in_order, spellings }
@@ -37,14 +37,6 @@ internal fn Notes.new(flight: Flight, take clues: List<Clue>, earlier: [Notes]) 
   }
 
   Notes { flight, clues, fitting }
-}
-
-proof fn sifts_in_stages(words: [Text], clues: [Clue], done: Int) {
-  require 0 <= done <= clues.size
-  claim words.filter(word => fits(word, clues[..done])).filter(word => fits(word, clues[done..]))
-    == words.filter(word => fits(word, clues))
-
-  if words.size > 0 { sifts_in_stages(words[..words.size - 1], clues, done) }
 }
 
 // The spellings themselves, once there are few enough to choose from.

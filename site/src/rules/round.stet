@@ -1,5 +1,5 @@
 // One flight: who the driver has come for, and the signs that have been held up to them.
-import ./clues { Clue, candidates, fits }
+import ./clues { Clue, candidates, fits, narrowing }
 import ./dispatch { Hint, advise, are_waiting }
 import ./distance { distance, fewest }
 import ./edits { zero_means_same }
@@ -132,14 +132,18 @@ pub fn Round.candidates(self, traveler: Int) -> List<Text> {
   candidates(@passengers.list, @clues(traveler))
 }
 
-// How many candidates a traveler had just after answering the sign at this turn.
-pub fn Round.names_left(self, traveler: Int, turn: Int) -> Int {
-  require 0 <= traveler < @passengers.wanted.size and 0 <= turn < @clues(traveler).size
-  spec answers = @clues(traveler)[..turn + 1]
-  claim result == @passengers.list.count(name => fits(name, answers))
-  claim result >= 1
+// How many candidates a traveler had just after each of their answers.
+pub fn Round.names_left(self, traveler: Int) -> List<Int> {
+  require 0 <= traveler < @passengers.wanted.size
+  spec answers = @clues(traveler)
+  claim result.size == answers.size
+  claim every turn, left in result {
+    left == @passengers.list.count(name => fits(name, answers[..turn + 1]))
+  }
 
-  candidates(@passengers.list, @clues(traveler)[..turn + 1]).size
+  claim every left in result { left >= 1 }
+
+  narrowing(@passengers.list, @clues(traveler))
 }
 
 // The notes on each traveler, which are made from the flight and their answers alone. Any earlier

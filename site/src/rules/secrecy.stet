@@ -29,9 +29,7 @@ pub proof fn a_traveler_tells_only_the_number(one: Round, other: Round, traveler
   claim one.has_met(traveler) == other.has_met(traveler)
   claim one.name_of(traveler) == other.name_of(traveler)
   claim one.candidates(traveler) == other.candidates(traveler)
-  claim every turn in 0..one.clues(traveler).size {
-    one.names_left(traveler, turn) == other.names_left(traveler, turn)
-  }
+  claim one.names_left(traveler) == other.names_left(traveler)
 
   met_alike(one, other, traveler)
 

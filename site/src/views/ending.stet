@@ -47,6 +47,8 @@ fn goal(star: Star) -> Text {
 }
 
 pub view LineUps() {
+  live names_left = game.round.travelers().map(traveler => game.round.names_left(traveler))
+
   <section class="line-ups">
     <header>
       <hgroup>
@@ -66,7 +68,13 @@ pub view LineUps() {
           </h3>
           for traveler in game.round.travelers() {
             if game.round.name_of(traveler) is some(name) {
-              <LineUp turn={turn} sign={sign} traveler={traveler} name={name}/>
+              <LineUp
+                turn={turn}
+                sign={sign}
+                traveler={traveler}
+                name={name}
+                names_left={@names_left[traveler]}
+              />
             }
           }
         </li>
@@ -75,7 +83,7 @@ pub view LineUps() {
   </section>
 }
 
-view LineUp(turn: Int, sign: Str, traveler: Int, name: Str) {
+view LineUp(turn: Int, sign: Str, traveler: Int, name: Str, names_left: [Int]) {
   live clues = game.round.clues(traveler)
 
   <figure class.unanswered={turn >= @clues.size}>
@@ -86,9 +94,8 @@ view LineUp(turn: Int, sign: Str, traveler: Int, name: Str) {
         none => <p>"Already met"</p>
         some(0) => <p><b>"That's me!"</b></p>
         some(edits) => <p>
-          left = game.round.names_left(traveler, turn)
           <b>{edits_in_words(edits)}</b>": {tally(sign, name)}"
-          <small>"{left.with_noun("name", "names")} left"</small>
+          <small>"{names_left[turn].with_noun("name", "names")} left"</small>
         </p>
       }
     </figcaption>
