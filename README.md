@@ -39,6 +39,7 @@ These must always hold:
 - On a sealed flight, the notebook and the worst-case line depend only on the flight, the signs and the
   answers, never on which names are listed.
 - A screen reader is told the same about every listed name as the screen shows, and no more.
+- Even after 100 signs, a flight's last sign is instant.
 - Whoever plays a link's shift gets the same passengers as the player who sent it.
 - A link tells nothing of a shift but its number: no name, sign or star.
 
@@ -77,7 +78,9 @@ The owner has also decided these:
 - **On a phone** of 390 by 700, that line is in sight while a sign is typed, and doesn't move the keys.
   Three travelers' notes fit a screen 320 pixels wide, and a screen reader gets all that they show.
 - **The notebook's tips fold away** once a sign has been held up on that flight, and can be opened again.
-- **Typing and holding up a sign are instant,** even on Vasiro after 100 signs.
+- **Typing and holding up a sign are instant,** even on Vasiro after 100 signs. So are the ending, coming
+  back to it and a reload: 100 signs may add a fifth of a second at most, where other signs take 20 ms.
+- **After more than 30 signs, the line-ups come a part at a time,** and all of them can be reached.
 - **The report copies a link to its own shift,** over or not. That's the page's full address, ending in
   `?shift=N`. It then says "Link copied.", or else that it couldn't, with the link to copy by hand. A
   screen reader gets either message, and both fit a screen 320 pixels wide.
@@ -181,6 +184,8 @@ range, that a view asks about a traveler and a turn that exist, and that some sp
 - The worst case is given only above the field, and an open list no longer repeats it. A complaint takes
   its place. A repeated sign still sorts an open list, and still gets its verdicts in the notebook.
 - Tips that have been opened again stay open, until the player leaves the flight or reloads.
+- A long flight's line-ups come ten signs to a page. Turning one goes to its top, and coming back to the
+  flight starts at the first.
 - A sign such as AA gets no note on order if the name has fewer As, since the tile then has the count.
 - A sign has up to ten letters, from A to Z. A repeated sign is refused, and costs nothing.
 - Tabs share one shift. If another tab has started a new one and this tab hasn't heard, its next sign,
@@ -202,8 +207,8 @@ range, that a view asks about a traveler and a turn that exist, and that some sp
 
 ## Stet's parts
 
-The page uses the starter's look, icons, dialog and tabs, and extra/data_table for its three tables.
-It leaves out these:
+The page uses the starter's look, icons, dialog and tabs, extra/data_table for its three tables, and
+that package's pagination for the line-ups. It leaves out these:
 
 - extra/diff_view compares lines or prose, and the line-ups need a shortest list of letter edits.
 - extra/data_table isn't used for the passenger list, whose names slide between groups of a chart.

@@ -23,10 +23,12 @@ pub live notebook: List<Notes> = if @flight.access == :sealed {
   []
 }
 
-// Each flight's latest notes are kept, so that a new sign is the only one left to work through.
+// Each flight's latest notes are kept, so that a new sign is the only one left to work through. An
+// ending shows no notes, so none are worked out for it.
 var earlier_notes = Map<Flight, List<Notes>>()
 
 task keep_notes {
+  run while not @round.is_over()
   restart on @notebook
 
   @earlier_notes[@flight] = @notebook

@@ -40,3 +40,23 @@ pub fn stakes(tab: BrowserTab) -> Text? {
   words = try tab.texts(css("#stakes")).first()
   words.cut_text(" so far").0
 }
+
+// Up to 125 signs that tell nothing, from WWWWWWWBBB on.
+pub fn nonsense(count: Size) -> List<Text> {
+  List.filled_by(count, at => {
+    "WWWWWWW" + [at / 25, at / 5 % 5, at % 5].map(digit => "BCDEF"[digit..digit + 1]).join("")
+  })
+}
+
+// The save of a shift in which only these signs have been held up, on the flight with this name.
+pub fn save_of(number: Int, flight: Str, signs: [Text]) -> Text {
+  log = signs.map(sign => `{"flight":"` + flight + `","move":{"hold_up":"` + sign + `"}}`)
+  "\{\"number\":{number},\"log\":[{log.join(",")}]}"
+}
+
+pub fn open_save(save: Str) -> BrowserTab {
+  tab = open_blank_tab()
+  tab.store(:local, "shift", save)
+  tab.visit("/")
+  tab
+}

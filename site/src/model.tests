@@ -1,7 +1,7 @@
 // Plays generated rounds on the page, and compares what it shows with a plain model. The rules are
 // proved, so this is for a view that asks them about the wrong traveler, flight or turn.
 import test_tabs { BrowserTab, css, wait }
-import ./helpers { go_to, hold_up, logged, open_shift }
+import ./helpers { go_to, hold_up, logged, nonsense, open_save, open_shift, save_of }
 import ./rules/distance { distance }
 import ./rules/flights { Flight }
 import ./rules/helpers as rule_helpers { travelers_of }
@@ -220,8 +220,15 @@ fn checked_hint(tab: BrowserTab, model: Model) -> Text {
 }
 
 fn expect_ending(tab: BrowserTab, model: Model) {
+  var first_shown = 0
   for turn, sign in model.signs {
-    row = ".line-ups ol > li:nth-child({turn + 1})"
+    if turn == first_shown + tab.count(css(".line-ups ol > li")) {
+      tab.click("Next page")
+      first_shown = turn
+    }
+
+    row = ".line-ups ol > li:nth-child({turn - first_shown + 1})"
+    expect tab.texts(css("{row} h3 small")).join("").cut(',').0 == "Sign {turn + 1}"
     expect tab.texts(css("{row} .top")).join("").replace("·", "") == sign.repeat(model.wanted.size)
     expect tab.texts(css("{row} .bottom")).join("").replace("·", "") == model.wanted.join("")
     expect tab.texts(css("{row} figcaption small"))
@@ -282,4 +289,12 @@ test "every flight agrees with the model, with a hint before and after someone i
 test "any round agrees with the model" (number: ShiftNumber, chosen: Flight, steps: Steps) {
   set_time_limit(120s)
   play_and_compare(number, chosen, steps)
+}
+
+test "every line-up of a long flight can be reached, and agrees with the model" {
+  set_time_limit(120s)
+  (list, wanted) = (Shift(1).round(:dusk).passengers.list, travelers_of(1, :dusk))
+  guesses = list.filter(name => not wanted.has(name))
+  signs = nonsense(9) + guesses[..3] + wanted[..1] + guesses[3..each(19, 28, 29)] + wanted[1..]
+  expect_ending(open_save(save_of(1, "dusk", signs)), Model { flight: :dusk, list, wanted, signs })
 }

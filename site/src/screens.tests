@@ -1,7 +1,7 @@
 // What a player can see on a small screen. These need layout, so they run in Chromium.
 import test_tabs { BoundingBox, BrowserTab, css, open_tab, wait }
 import ./rules/flights { Flight }
-import ./helpers { ask_to_start, go_to, hold_up, line, open_after, open_shift }
+import ./helpers { ask_to_start, go_to, hold_up, line, nonsense, open_after, open_save, open_shift, save_of }
 
 with test_tabs
 
@@ -189,5 +189,15 @@ test "three travelers' notes fit a screen 320 pixels wide, at their fullest" {
     for part in ["html", ".notes", ".tile", ".places li", ".spellings"] {
       expect not tab.overflows_horizontally(css(part))
     }
+  }
+}
+
+test "on a phone, each page of a long flight's line-ups fits, and opens at its top" {
+  tab = open_save(save_of(1, "midnight", nonsense(100) + ["VIRIV", "ALOS", "RAVOS"]))
+  tab.resize(320, 700)
+  for _ in 0..4 {
+    tab.click("Next page")
+    expect overfull_panels(tab) == [] and is_in_sight(tab, ".line-ups h2")
+    expect is_in_sight(tab, ".line-ups li:first-child h3")
   }
 }

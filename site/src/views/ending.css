@@ -34,6 +34,9 @@
   margin-block: 1.5rem 0.8rem;
 }
 
+.line-ups h2 { outline: none; scroll-margin-top: 1rem }
+.line-ups > :global(nav) { justify-content: center; margin-top: 1rem }
+
 ol, ol > li { display: grid; gap: 0.6rem; margin: 0 }
 ol { grid-template-columns: repeat(auto-fill, minmax(min(17rem, 100%), 1fr)); padding: 0 }
 ol > li { align-content: start; padding: 0.8rem 1rem; border-radius: 12px; background: var(--panel) }

@@ -1,4 +1,5 @@
 // The end of a flight: its stars, and every sign lined up against every name.
+import extra/data_table/pagination
 import ../game
 import ../rules/stars { Star, stars }
 import ./alignment { Alignment, Legend, tally }
@@ -46,19 +47,39 @@ fn goal(star: Star) -> Text {
   }
 }
 
+// Line-ups are slow to draw, so a long flight's come a page at a time.
+const most_unpaged = 30
+const signs_per_page = 10
+
 pub view LineUps() {
+  var page: Size = 1
+  live signs = game.round.signs
+  live is_paged = @signs.size > most_unpaged
+  live page_count = @signs.size.ceil_div(signs_per_page)
+  live first = (@page - 1) * signs_per_page
+  live end = if @is_paged { min(@first + signs_per_page, @signs.size) } else { @signs.size }
   live names_left = game.round.travelers().map(traveler => game.round.names_left(traveler))
+
+  fn turn_to(chosen: Int) {
+    @page = Size(chosen)
+    Window.scroll_to("line-ups")
+    Window.focus("line-ups")
+  }
 
   <section class="line-ups">
     <header>
       <hgroup>
-        <h2>"What they were counting"</h2>
-        <p>"Your sign is on top, and the name is underneath."</p>
+        <h2 id="line-ups" tabindex="-1">"What they were counting"</h2>
+        <p>
+          "Your sign is on top, and the name is underneath."
+          if @is_paged { " This is page {@page} of {@page_count}." }
+        </p>
       </hgroup>
       <Legend/>
     </header>
     <ol class.party={game.flight.travelers > 1}>
-      for turn, sign in game.round.signs key turn {
+      for turn in @first..@end {
+        sign = @signs[turn]
         <li>
           <h3>
             <small>
@@ -80,6 +101,14 @@ pub view LineUps() {
         </li>
       }
     </ol>
+    if @is_paged {
+      <pagination.Pagination
+        page={@page}
+        page_count={@page_count}
+        label="Pages of line-ups"
+        on.change={turn_to(value)}
+      />
+    }
   </section>
 }
 

@@ -1,5 +1,5 @@
 import test_tabs { BrowserTab, css, open_blank_tab, open_tab }
-import ../helpers { go_to, hold_up }
+import ../helpers { go_to, hold_up, line, nonsense, open_save, save_of }
 
 with test_tabs
 
@@ -98,4 +98,40 @@ test "a round that another tab finishes doesn't leave a draft in the driver's ha
   second.type("Your sign", "KIM")
   hold_up(first, "MIRAK")
   expect second.attribute(css(".raised .marker"), "data-text") == "MIRAK"
+}
+
+// What's said under the last traveler's line-up, for the sign at this position on the page.
+fn last_caption(tab: BrowserTab, sign: Int) -> Text {
+  line(tab, ".line-ups li:nth-child({sign}) :is(h3 *, figure:last-child :is(b, small))")
+}
+
+test "a flight of 103 signs ends with its stars, and has its line-ups on pages" {
+  set_time_limit(120s)
+  tab = open_save(save_of(1, "midnight", nonsense(100)))
+  for name in ["VIRIV", "ALOS", "RAVOS"] { hold_up(tab, name) }
+  expect tab.is_focused(css("#result"))
+  for origin in ["Korima", "Vasiro"] { go_to(tab, origin) }
+  expect line(tab, ".tally b") == "103 signs" and tab.count(css(".result .won")) == 2
+  expect last_caption(tab, 1) == "Sign 1 WWWWWWWBBB 10 edits 300 names left"
+
+  tab.click("Page 11")
+  expect tab.has_text(css(".line-ups header"), "This is page 11 of 11.")
+  expect tab.is_focused(css(".line-ups h2"))
+  expect last_caption(tab, 1) == "Sign 101 VIRIV 5 edits 81 names left"
+  expect last_caption(tab, 2) == "Sign 102 ALOS 2 edits 10 names left"
+  tab.click("Previous page")
+  expect last_caption(tab, 10) == "Sign 100 WWWWWWWEFF 10 edits 300 names left"
+}
+
+test "thirty signs are all lined up at once, and thirty-one aren't" {
+  (count, shown, pagers) = each((30, 30, 0), (31, 10, 1))
+  tab = open_save(save_of(1, "dawn", nonsense(count - 1) + ["MIRAK"]))
+  expect tab.count(css(".alignment")) == shown and tab.count(css(".line-ups nav")) == pagers
+}
+
+test "if another tab puts a shorter flight in a long one's place, its line-ups are shown" {
+  tab = open_save(save_of(1, "dawn", nonsense(40) + ["MIRAK"]))
+  tab.click("Page 5")
+  tab.store(:local, "shift", save_of(1, "dawn", ["KIM", "MIRAK"]))
+  expect line(tab, ".line-ups h3 b") == "KIM MIRAK"
 }

@@ -33,7 +33,9 @@ pub view Gate() {
     </section>
     if not @is_over and not game.round.signs.is_empty() { <div class="history"><SignLog/></div> }
   </div>
-  if @is_over { <LineUps/> }
+
+  // Another tab can put a shorter flight in this one's place, and the key then goes back to page 1.
+  if @is_over { <LineUps key={game.round.signs}/> }
 }
 
 table briefing(flight: Flight) -> Str {
