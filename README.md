@@ -163,13 +163,14 @@ These are only tested:
   screen is Chromium's imitation of one.
 - That the focus can be seen on the first screen (test/focus.py).
 - That typing and holding up a sign on Vasiro take at most three times as long after 100 signs as after
-  one (test/speed.py). In Chromium they take about 5 ms and 20 ms. That leaves out the sign that ends the
-  flight, which can then take over a second (see REVIEWS.md).
+  one (test/speed.py). In Chromium they take about 5 ms and 20 ms.
+- That each 100 signs add at most a fifth of a second to the last sign, a reload, coming back, a hint,
+  the report or a page of line-ups (test/speed.py, with 100 and 300 signs on Vasiro and Heviron). They
+  add about 70 ms to the slowest of those.
+- That every line-up of a long flight can be reached (model.tests and views/ending.tests).
 
-A hint's speed was only measured, by hand. The first on Vasiro, which is the slowest, opens in about
-55 ms in Chromium, and in about 220 ms with the processor slowed four times. So was a reload, which has
-to work through every answer again: 100 signs on Vasiro that rule out almost nothing add about 100 ms
-while someone is waiting, and about a second once the flight is over.
+A hint's own speed was only measured, by hand. The first on Vasiro, which is the slowest, opens in about
+55 ms in Chromium, and in about 220 ms with the processor slowed four times.
 
 These are checked as the page runs: that a typed or saved sign is valid, that a shift's number is in
 range, that a view asks about a traveler and a turn that exist, and that some spelling fits.

@@ -22,6 +22,9 @@ MORE_NONSENSE = [start + sign[1:] for start in "XY" for sign in NONSENSE]
 # This sets one traveler apart, so that the three can't share all of their notes.
 PARTING_SIGN = "AWWWWWWWWI"
 
+# These set all three apart.
+PARTING_SIGNS = ["", "RWWWWWWWWW"]
+
 HELPERS = """
   const one = selector => document.querySelector(selector)
   const laidOut = () => scheduler.postTask(() => document.body.offsetHeight)
@@ -50,10 +53,18 @@ PLAY = "async signs => {" + HELPERS + """
   return [Math.min(...typing), Math.min(...holding), one(".tally b").textContent]
 }"""
 
+# This runs as each page loads, and times it from its script's start until the flight is laid out.
+TIME_LOADING = """window.firstDrawn = new Promise(resolve => new MutationObserver((_, observer) => {
+  if (!document.querySelector(".tally")) return
+  observer.disconnect()
+  const script = performance.getEntriesByType("resource").find(file => file.name.endsWith(".js"))
+  scheduler.postTask(() => document.body.offsetHeight, { priority: "user-blocking" })
+    .then(() => resolve(performance.now() - script.responseEnd))
+}).observe(document, { childList: true, subtree: true }))"""
+
 # Each of these returns the milliseconds for each of its steps. This one follows a reload.
 COME_BACK = "async origin => {" + HELPERS + """
-  await laidOut()
-  const times = { "a reload": performance.now() }
+  const times = { "a reload": await window.firstDrawn }
   const flight = name => [...document.querySelectorAll(".origin")].find(it => it.textContent == name)
   times["leaving"] = await timed(() => flight("Korima").click())
   times["coming back"] = await timed(() => flight(origin).click())
@@ -89,24 +100,29 @@ def open_after(tab, signs, flight="midnight"):
     tab.open_save({"number": 1, "log": log})
 
 
-def time_to_the_end(tab, signs, flight, origin, names):
-    tries = []
-    for _ in range(3):
-        open_after(tab, signs, flight)
-        times = tab.run(COME_BACK, origin) | tab.run(FINISH, names.split())
-        tab.load()
-        later = tab.run(COME_BACK, origin)
-        tries.append(times | {f"{step} once it's over": time for step, time in later.items()})
-    return {step: min(times[step] for times in tries) for step in tries[0]}
+def time_to_the_end(tab, count, flight, origin, names):
+    open_after(tab, (NONSENSE + MORE_NONSENSE)[:count] + PARTING_SIGNS, flight)
+    times = tab.run(COME_BACK, origin) | tab.run(FINISH, names.split())
+    tab.load()
+    return times | {f"{step} once it's over": time for step, time in tab.run(COME_BACK, origin).items()}
 
 
-def time_added(tab, flight):
-    """Gives what each 100 signs add to each step."""
-    short = time_to_the_end(tab, [PARTING_SIGN], *flight)
-    for count in [100, 300]:
-        signs = (NONSENSE + MORE_NONSENSE)[: count - 1] + [PARTING_SIGN]
-        for step, time in time_to_the_end(tab, signs, *flight).items():
-            yield f"{step}, after {count} on {flight[1]}", (time - short[step]) * 100 / count
+def most_added(tab, flight, limit):
+    """Returns the most that each 100 signs add to any step, and which step that is. A busy machine only
+    ever adds time, so this goes on trying for a while if that's over the limit."""
+    quickest = {}
+    for tries in range(1, 9):
+        for count in [0, 100, 300]:
+            for step, time in time_to_the_end(tab, count, *flight).items():
+                quickest[step, count] = min(time, quickest.get((step, count), time))
+        worst = max(
+            ((time - quickest[step, 0]) * 100 / count, f"{step}, after {count} on {flight[1]}")
+            for (step, count), time in quickest.items()
+            if count > 0
+        )
+        if tries > 1 and worst[0] <= limit:
+            break
+    return worst
 
 
 def time_after(tab, signs):
@@ -123,14 +139,19 @@ with tempfile.TemporaryDirectory() as scratch:
     with open_site(f"{scratch}/built") as tab:
         early = time_after(tab, [PARTING_SIGN])
         late = time_after(tab, NONSENSE[:99] + [PARTING_SIGN])
-        added = [step for flight in FLIGHTS for step in time_added(tab, flight)]
+
+        # Without a GPU, the hall's animations would keep the machine busy and make the times erratic.
+        tab.call("Emulation.setEmulatedMedia", features=[{"name": "prefers-reduced-motion", "value": "reduce"}])
+        tab.call("Page.addScriptToEvaluateOnNewDocument", source=TIME_LOADING)
+        limit = MOST_ADDED_MS * max(early[1] / SIGN_MS, 1)
+        added = [most_added(tab, flight, limit) for flight in FLIGHTS]
 
 for step, at_first, at_last in zip(["Typing", "Holding up a sign"], early, late):
     print(f"{step} takes {at_first:.0f} ms after one sign, and {at_last:.0f} ms after 100.")
     if at_last > at_first * MOST_TIMES_SLOWER:
         sys.exit("That's too slow.")
 
-for step, time in sorted(added, key=lambda step: -step[1])[:5]:
-    print(f"Each 100 signs add {time:.0f} ms to {step}.")
-if max(time for _, time in added) > MOST_ADDED_MS * max(early[1] / SIGN_MS, 1):
-    sys.exit("That's too slow.")
+for time, step in added:
+    print(f"Each 100 signs add at most {time:.0f} ms to a step. That's {step}.")
+    if time > limit:
+        sys.exit("That's too slow.")

@@ -1,7 +1,9 @@
 // What a player can see on a small screen. These need layout, so they run in Chromium.
 import test_tabs { BoundingBox, BrowserTab, css, open_tab, wait }
 import ./rules/flights { Flight }
-import ./helpers { ask_to_start, go_to, hold_up, line, nonsense, open_after, open_save, open_shift, save_of }
+import ./helpers {
+  ask_to_start, go_to, hold_up, line, nonsense, open_after, open_save, open_shift, save_of,
+}
 
 with test_tabs
 

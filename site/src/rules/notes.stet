@@ -30,13 +30,42 @@ internal fn Notes.new(flight: Flight, take clues: List<Clue>, earlier: [Notes]) 
   usable = earlier.filter(notes => notes.flight == flight and clues.starts_with(notes.clues))
   fitting = match usable.max_by(notes => notes.clues.size) {
     some(notes) => {
+      // The earlier notes have done the first stage.
+      prove notes.flight == flight and notes.clues == clues[..notes.clues.size]
       proof sifts_in_stages(spellings(flight), clues, notes.clues.size)
       candidates(notes.fitting, clues[notes.clues.size..])
     }
     none => candidates(spellings(flight), clues)
   }
 
+  prove fitting == spellings(flight).filter(word => fits(word, clues))
   Notes { flight, clues, fitting }
+}
+
+// Adds notes on the answers that travelers gave alike before they parted, so that a reload sifts
+// the spellings by those only once.
+internal fn with_shared_notes(
+  flight: Flight,
+  answers: [List<Clue>],
+  take earlier: List<Notes>,
+) -> List<Notes> {
+  for clues in answers {
+    for shared in answers.map(others => turns_alike(clues, others)).sorted() {
+      if earlier.any(notes => notes.clues.size >= shared and clues.starts_with(notes.clues)) {
+        continue
+      }
+
+      earlier.push(Notes(flight, clues[..shared], earlier))
+    }
+  }
+
+  earlier
+}
+
+fn turns_alike(one: [Clue], other: [Clue]) -> Int {
+  var turns = 0
+  while turns < one.size and one[turns] == other.get(turns) { turns += 1 }
+  turns
 }
 
 // The spellings themselves, once there are few enough to choose from.

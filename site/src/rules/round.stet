@@ -6,7 +6,7 @@ import ./edits { zero_means_same }
 import ./flights { Flight }
 import ./forecast { Forecast, forecast }
 import ./hint { is_possible, largest_group, worst_case }
-import ./notes { Notes }
+import ./notes { Notes, with_shared_notes }
 import ./passengers { Passengers }
 import ./sign { Sign, is_sign }
 
@@ -159,14 +159,9 @@ pub fn Round.notebook(self, flight: Flight, earlier: [Notes]) -> List<Notes> {
     if flight.could_have(name) { result[traveler].fitting.has(name) }
   }
 
-  var notebook = List<Notes>()
-  for traveler in 0..@passengers.wanted.size {
-    // Travelers who have answered alike share the work.
-    known = earlier + copy notebook
-    notebook.push(Notes(flight, @clues(traveler), known))
-  }
-
-  notebook
+  answers = @travelers().map(traveler => @clues(traveler))
+  known = with_shared_notes(flight, answers, earlier)
+  answers.map(clues => Notes(flight, clues, known))
 }
 
 // The candidates of each traveler who is still waiting.
