@@ -75,6 +75,31 @@ test "Back doesn't come to the link again" {
   expect tab.address() == "/?from=chat" and standing(tab) == "Shift 8 · ★ 0 Korima 0 signs"
 }
 
+test "a link to the shift in progress goes on with it, in this tab or another" {
+  playing = open_tab("/?shift=7")
+  hold_up(playing, "RILAMAK")
+  go_to(playing, "Tomeka")
+  hold_up(playing, "KKKKK")
+  playing.visit("/?shift=007")
+  playing.type("Your sign", "MO")
+  for tab in [playing, open_tab("/?shift=007")] {
+    expect tab.count(css("dialog")) == 0 and standing(tab) == "Shift 7 · ★ 3 Tomeka 1 sign"
+    expect logged(tab) == ["1", "KKKKK", "4"]
+  }
+
+  expect playing.value("Your sign") == "MO"
+}
+
+test "a link to another shift still asks, and so does starting the same one from the report" {
+  tab = open_tab("/?shift=7")
+  hold_up(tab, "KIM")
+  tab.visit("/?shift=9")
+  expect tab.is_visible("Clear shift 7?")
+  tab.click("Keep this shift")
+  ask_to_start(tab, 7)
+  expect tab.is_visible("Clear shift 7?")
+}
+
 test "a link asks before it clears a shift in progress, and keeping that changes nothing" {
   tab = open_after("Heviron", ["HELIO"])
   save = tab.stored(:local, "shift")
