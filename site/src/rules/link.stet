@@ -70,6 +70,9 @@ pub fn follow_link(edit shift: Shift, number: ShiftNumber) -> Outcome {
   claim if result == :started { shift == Shift(number) } else { shift == old shift }
   claim result == :needs_a_yes or shift.number == number
 
+  // A link never changes the shift that it names, or offers to.
+  claim if old shift.number == number { shift == old shift and result != :needs_a_yes }
+
   // A link never costs a sign or a hint while anyone is waiting.
   claim every flight in Flight.all {
     round = (old shift).round(flight)
