@@ -42,10 +42,12 @@ These must always hold:
 - Even after 100 signs, a flight's last sign is instant.
 - Whoever plays a link's shift gets the same passengers as the player who sent it.
 - A link tells nothing of a shift but its number: no name, sign or star.
+- A link never changes the shift in progress that it names.
 
 The owner has also decided these:
 
-- **Starting a shift asks first** if the current one is in progress, even when the number is the same.
+- **Starting a shift asks first** if the current one is in progress. The report asks even when the number
+  is the same.
   A shift is in progress when a sign has been held up or a hint taken, and someone is still waiting on
   any flight. The question gives the shift's number, signs and stars, and opens with the focus on
   keeping it. Keeping it or pressing Escape changes nothing, and a double click or a second Enter is
@@ -84,8 +86,9 @@ The owner has also decided these:
 - **The report copies a link to its own shift,** over or not. That's the page's full address, ending in
   `?shift=N`. It then says "Link copied.", or else that it couldn't, with the link to copy by hand. A
   screen reader gets either message, and both fit a screen 320 pixels wide.
-- **A link starts its shift, on Korima.** If that shift is finished and still saved, it's shown as it
-  ended instead. Once another shift has been started, a reload stays on that one.
+- **A link starts its shift, on Korima.** If that's the saved shift, in progress or finished, it opens as
+  the plain address would instead. Nothing is asked then, and nothing changes in any tab. Once another
+  shift has been started, a reload stays on that one.
 - **A link's number is plain digits,** from 1 to 999999, and may have leading zeros. With any other, the
   page opens as it would without the link, and says so until a sign is held up or a shift is started.
   Anything else in the address is ignored.
@@ -117,7 +120,7 @@ all of their answers. Travelers with the same candidates share a *pool* on the p
 | The ending is honest | A line-up's top row spells the sign, its bottom row spells the name, and it marks as many edits as the answer. "Names left" counts the names that fit that traveler's answers up to that sign. | lineup, round |
 | A shift isn't lost unasked | A shift that has a sign or a hint, and someone waiting on any flight, is replaced exactly when the yes was for that shift as it now stands. Otherwise it's left as it was. One with no moves, or with everyone met, is replaced at once. | shift |
 | A link carries just a shift's number | A link is the page's address, cut at any `?` or `#`, and then `?shift=` and the number. Unaltered, it reads back as that number. On one version of the page, that number always gives the same lists and travelers, whatever has been played. Text is accepted as a number exactly when it's plain digits worth 1 to 999,999, but picking that text out of any other address is only tested. | link |
-| A link loses no shift in progress | If a shift is in progress, a link changes nothing and needs a yes. If the link is to the saved shift and that's finished, it's left alone. In every other case the link's shift starts afresh, which replaces a finished one without asking. | link |
+| A link loses no shift in progress | A link to the saved shift leaves it as it is, and needs no yes. If another shift is in progress, a link changes nothing and needs a yes. In every other case the link's shift starts afresh, which replaces a finished one without asking. | link |
 | The stars are earned | A flight has none until everyone is met. It then has one for that, one for keeping to its own par and one for taking no hints. A shift is over exactly when all its flights are, and going on to the next flight skips only finished ones. | stars, shift |
 
 The compiler also keeps the page from reading a waiting traveler's name, from putting a hint together
@@ -137,7 +140,7 @@ These are only tested:
 - That the worst-case line is given the notebook that's on show, and is left out for a refused sign.
 - That the page starts a shift only by the proved rule, and passes on a yes only when the player has given
   one (views/report.tests, links.tests and two_tabs.tests).
-- Finding the number among whatever else an address has, opening on Korima, the notice about a bad link,
+- Finding the number among whatever else an address has, which flight opens, the notice about a bad link,
   and that a reload or Back doesn't follow a link again (rules/link.tests and links.tests).
 - That the report copies the link for its own shift and the page's own address (views/share.tests), and
   that when Chromium refuses, the link is in sight at 320 pixels and a click or Tab selects it
@@ -193,8 +196,8 @@ range, that a view asks about a traveler and a turn that exist, and that some sp
   hint or new shift isn't played, and it shows the new shift instead.
 - A yes covers a shift only as the question showed it. If another tab has played on, the question is
   put again with the new figures. If that tab has finished the shift or started one, it's dropped.
-- A link starts a shift as the report does, so it asks first if one is in progress, even with the same
-  number. Keeping the shift drops the link, and so does a reload while the question is open.
+- When a link to another shift asks first, keeping the shift drops the link, and so does a reload while
+  the question is open.
 - A good link is taken out of the address as the page opens, so the address bar isn't a link to send. A
   bad one stays there for as long as its notice, which outlasts a reload, a hint and a refused sign.
 - If an address has `shift` twice, the first counts.

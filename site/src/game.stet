@@ -89,7 +89,7 @@ task open_link {
   @link_replaced_unreadable_save = @saved.is_unreadable
   match @saved.change(it => follow_link(edit it, number)) {
     :started => @flight = :dawn
-    :already_over => {}
+    :already_here => {}
     :needs_a_yes => @request = Request { from: @shift.number, to: number }
   }
 }

@@ -1,6 +1,6 @@
 // Opening a link to a shift.
 import test_tabs { BrowserTab, css, open_blank_tab, open_tab }
-import ./helpers { ask_to_start, go_to, hold_up, line, logged, open_after, stakes }
+import ./helpers { ask_to_start, go_to, hold_up, line, logged, open_after, open_save, stakes }
 
 with test_tabs
 
@@ -90,6 +90,21 @@ test "a link to the shift in progress goes on with it, in this tab or another" {
   expect playing.value("Your sign") == "MO"
 }
 
+test "a link to the saved shift opens just what the plain address does, and writes nothing" {
+  log = each(
+    "",
+    `{"flight": "dusk", "move": "take_hint"}`,
+    `{"flight": "dawn", "move": {"hold_up": "RILAMAK"}}`,
+  )
+  save = `{"number": 7, "log": [` + log + "]}"
+  plain = open_save(save)
+  plain.set_storage_full(each(false, true))
+  before = plain.screen()
+  linked = open_tab("/?shift=7")
+  expect linked.screen() == before and plain.screen() == before
+  expect linked.stored(:local, "shift") == save and linked.address() == "/"
+}
+
 test "a link to another shift still asks, and so does starting the same one from the report" {
   tab = open_tab("/?shift=7")
   hold_up(tab, "KIM")
@@ -103,7 +118,7 @@ test "a link to another shift still asks, and so does starting the same one from
 test "a link asks before it clears a shift in progress, and keeping that changes nothing" {
   tab = open_after("Heviron", ["HELIO"])
   save = tab.stored(:local, "shift")
-  tab.visit("/?shift={each(1, 7)}")
+  tab.visit("/?shift=7")
   expect stakes(tab) == "Shift 1 has 1 sign and 0 stars" and tab.is_focused("Keep this shift")
   tab.press(each("enter", "escape"))
   expect standing(tab) == "Shift 1 · ★ 0 Heviron 1 sign" and tab.count(css("dialog")) == 0
@@ -114,11 +129,10 @@ test "a link asks before it clears a shift in progress, and keeping that changes
 test "a yes starts the link's shift, on Korima" {
   tab = open_after("Heviron", [])
   tab.click(css("#hint"))
-  number = each(1, 7)
-  tab.visit("/?shift={number}")
-  tab.click("Clear it and start shift {number}")
-  expect standing(tab) == "Shift {number} · ★ 0 Korima 0 signs" and tab.count(css("dialog")) == 0
-  expect tab.stored(:local, "shift") == "\{\"number\":{number},\"log\":[]}"
+  tab.visit("/?shift=7")
+  tab.click("Clear it and start shift 7")
+  expect standing(tab) == "Shift 7 · ★ 0 Korima 0 signs" and tab.count(css("dialog")) == 0
+  expect tab.stored(:local, "shift") == `{"number":7,"log":[]}`
 }
 
 test "a link's question follows another tab's signs, and is dropped if that starts a shift" {

@@ -60,13 +60,13 @@ fn read_number(digits: Str) -> ShiftNumber? {
   ShiftNumber.of(try digits.parse_digits(10))
 }
 
-pub type Outcome = started | already_over | needs_a_yes
+pub type Outcome = started | already_here | needs_a_yes
 
-// Starts a link's shift, unless it's this one and is over, or this one is in progress.
+// Starts a link's shift, unless it's this one, or this one is in progress.
 pub fn follow_link(edit shift: Shift, number: ShiftNumber) -> Outcome {
   spec was_over = every flight in Flight.all { (old shift).round(flight).is_over() }
-  claim (result == :already_over) == (was_over and old shift.number == number)
-  claim (result == :needs_a_yes) == old shift.is_in_progress()
+  claim (result == :already_here) == (old shift.number == number)
+  claim (result == :needs_a_yes) == (old shift.number != number and old shift.is_in_progress())
   claim if result == :started { shift == Shift(number) } else { shift == old shift }
   claim result == :needs_a_yes or shift.number == number
 
@@ -79,7 +79,7 @@ pub fn follow_link(edit shift: Shift, number: ShiftNumber) -> Outcome {
     was_over or (round.signs.is_empty() and round.hints.is_empty()) or shift == old shift
   }
 
-  if shift.number == number and shift.next_flight(:dawn) is none { return :already_over }
+  if shift.number == number { return :already_here }
   if start_afresh(edit shift, number, none) { :started } else { :needs_a_yes }
 }
 
