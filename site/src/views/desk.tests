@@ -1,5 +1,5 @@
-import test_tabs { BrowserTab, css }
-import ../helpers { hold_up, line, open_after }
+import test_tabs { BrowserTab, css, open_tab }
+import ../helpers { go_to, hold_up, line, logged, open_after }
 
 with test_tabs
 
@@ -66,4 +66,32 @@ test "after a blank, no tile that can be pressed would tell nothing" {
   }
 
   expect tab.count(css(".notes:last-of-type .tile:disabled")) == 7
+}
+
+test "Enter after the page's own keys holds up the sign as it stands" {
+  tab = open_after("Korima", [])
+  for key in ["M", "I", "R", "A", "K", "O", "Rub out a letter"] { tab.click(key) }
+  tab.press("enter")
+  expect line(tab, ".tally b, #result") == "1 sign Welcome, MIRAK!"
+
+  go_to(tab, "Selvadi")
+  tab.click("Blank")
+  tab.press("enter")
+  expect logged(tab) == ["1", "blank", "6"]
+
+  go_to(tab, "Tomeka")
+  tab.click("M")
+  for _ in 0..2 { tab.press("enter") }
+  expect line(tab, ".tally b, .sign-log .lettered") == "1 sign M"
+}
+
+test "a key that's reached by Tab is pressed by Enter or Space, and keeps the focus" {
+  tab = open_tab("/")
+  for _ in 0..20 {
+    if not tab.is_focused("M") { tab.press("tab") }
+  }
+
+  for key in ["enter", "space"] { tab.press(key) }
+  expect tab.value("Your sign") == "MM" and line(tab, ".tally b") == "0 signs"
+  expect tab.is_focused("M")
 }
