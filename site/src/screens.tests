@@ -1,5 +1,5 @@
 // What a player can see on a small screen. These need layout, so they run in Chromium.
-import test_tabs { BoundingBox, BrowserTab, css, open_tab, wait }
+import test_tabs { BoundingBox, BrowserTab, css, open_blank_tab, open_tab, wait }
 import ./rules/flights { Flight }
 import ./helpers {
   ask_to_start, go_to, hold_up, line, nonsense, open_after, open_save, open_shift, save_of,
@@ -201,5 +201,21 @@ test "on a phone, each page of a long flight's line-ups fits, and opens at its t
     tab.click("Next page")
     expect overfull_panels(tab) == [] and is_in_sight(tab, ".line-ups h2")
     expect is_in_sight(tab, ".line-ups li:first-child h3")
+  }
+}
+
+test "however the phone is scrolled, a tap on a key moves none, and stays out of the field" {
+  tab = open_blank_tab()
+  tab.add_touch_screen()
+  tab.resize(390, 700)
+  tab.visit("/")
+  go_to(tab, "Vasiro")
+  tab.scroll_by(css("html"), 0, tab.bounding_box("V").y - each(5.0, 40.0, 400.0))
+  wait(1s)
+  keys = tab.bounding_boxes(css(".keys button"))
+  for at in 1..=tab.count(css(".keys > button")) {
+    tab.tap(css(".keys > button:nth-of-type({at})"))
+    wait(1s)
+    expect tab.bounding_boxes(css(".keys button")) == keys and not tab.is_focused("Your sign")
   }
 }

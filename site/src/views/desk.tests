@@ -1,5 +1,6 @@
 import test_tabs { BrowserTab, css, open_tab }
 import ../helpers { go_to, hold_up, line, logged, open_after }
+import ./words { sign_in_words }
 
 with test_tabs
 
@@ -94,4 +95,39 @@ test "a key that's reached by Tab is pressed by Enter or Space, and keeps the fo
   for key in ["enter", "space"] { tab.press(key) }
   expect tab.value("Your sign") == "MM" and line(tab, ".tally b") == "0 signs"
   expect tab.is_focused("M")
+}
+
+// The buttons are found by their place and not by name, so one that's added among them is tried
+// too.
+test "after a click or a tap on any button that letters a sign, Enter holds up just that sign" {
+  set_time_limit(120s)
+  buttons = each(".keys > button", ".tile", ".spelling", ".notes header button", ".name")
+  (origin, signs) = match buttons {
+    ".spelling" => ("Tomeka", "TOKO NOKO")
+    ".name" => ("Korima", "")
+    else => ("Tomeka", "")
+  }
+
+  tab = open_after(origin, signs.words().list())
+  button = css("{buttons}:nth-of-type({each(1..=tab.count(css(buttons)))})")
+  tab.type("Your sign", "XYZ")
+  if each(false, true) { tab.tap(button) } else { tab.click(button) }
+  sign = tab.value("Your sign")
+  expect sign != "XYZ" and not tab.is_focused("Your sign")
+  tab.press("enter")
+  expect line(tab, ".scene figcaption").starts_with("You held up {sign_in_words(sign)}.")
+}
+
+test "after a click on a key, Tab can go to any key, which Enter and Space then press" {
+  tab = open_after("Korima", [])
+  tab.click("M")
+  key = css(".keys > button:nth-of-type({each(1..=tab.count(css(".keys > button")))})")
+  for _ in 0..20 {
+    if not tab.is_focused(key) { tab.press("tab") }
+  }
+
+  tab.press(each("enter", "space"))
+  expect tab.value("Your sign") != "M"
+    and line(tab, ".tally b") == "0 signs"
+    and tab.is_focused(key)
 }
