@@ -73,6 +73,9 @@ The owner has also decided these:
   under its own heading, and while a sign is lettered, one that still fits says what it would answer.
 - **Picking a spelling or a listed name letters it,** ready for Enter, and Backspace then rubs out its
   last letter.
+- **After a click or tap on one of the page's keys, Enter holds up the sign** as it stands. The keys don't
+  move, and a phone's own keyboard doesn't come up. A key that's reached by Tab is pressed by Enter or
+  Space, and keeps the focus.
 - **A sign's worst case** is the most that it could leave for any one waiting traveler: spellings on a
   sealed flight, and listed names on an open one. If it could neither rule out any of those nor meet
   anyone, the line says that it would tell nothing, though it can still be held up, and counts. A sign
@@ -162,6 +165,7 @@ These are only tested:
   behind the other (two_tabs.tests).
 - That the page and its dialogs fit a screen from 320 pixels wide, and that the worst case stays in sight
   without moving the keys (screens.tests). A phone's own keyboard hasn't been tried.
+- That Enter holds up the sign after a click or tap on any button that letters it (views/desk.tests).
 - That a second tap or click doesn't take a hint, and that other presses do (stray_hint.tests). The touch
   screen is Chromium's imitation of one.
 - That the focus can be seen on the first screen (test/focus.py).

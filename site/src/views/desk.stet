@@ -1,4 +1,5 @@
 // Where the player letters a sign, by typing or with the flight's own letters.
+import browser
 import icons { Icon }
 import ../game
 import ../rules/sign { longest_sign }
@@ -29,17 +30,32 @@ pub view Desk() {
     </div>
     <div class="keys" role="group" aria-label="The letters in this flight's names">
       for letter in game.flight.alphabet() {
-        <button type="button" class="key" on.click={game.add_letter("{Char(letter)}")}>
-          "{Char(letter)}"
-        </button>
+        <Key class="key" on.press={game.add_letter("{Char(letter)}")}>"{Char(letter)}"</Key>
       }
-      <button type="button" aria-label="Rub out a letter" on.click={game.rub_out()}>
-        <Icon name={icons.delete}/>
-      </button>
-      <button type="button" on.click={game.letter("")}>"Blank"</button>
+      <Key aria-label="Rub out a letter" on.press={game.rub_out()}><Icon name={icons.delete}/></Key>
+      <Key on.press={game.letter("")}>"Blank"</Key>
       <span class="end"><Radio/></span>
     </div>
   </form>
+}
+
+// A click or a tap leaves the sign ready for Enter. Pressed from the keyboard, a key keeps the
+// focus.
+view Key(children: view(), on.press, ...button) {
+  <button
+    type="button"
+    on.click={
+      on.press()
+
+      // Window.focus would scroll, and so move the keys under the finger.
+      if event.click_count > 0 {
+        document.get_element_by_id("hold-up")?.focus(prevent_scroll: true)
+      }
+    }
+    ...
+  >
+    children()
+  </button>
 }
 
 view ForecastWords() {
