@@ -219,3 +219,17 @@ test "however the phone is scrolled, a tap on a key moves none, and stays out of
     expect tab.bounding_boxes(css(".keys button")) == keys and not tab.is_focused("Your sign")
   }
 }
+
+test "at the foot of the page, a tap that shortens the list or the notes moves no key" {
+  (origin, sign, letters) = each(("Korima", "XX", "MIRAK"), ("Tomeka", "KKKKK", "MOKOO"))
+  tab = open_after(origin, [sign])
+  tab.resize(390, 700)
+  for letter in letters.chars {
+    tab.scroll_by(css("html"), 0, 2000)
+    wait(1s)
+    keys = tab.bounding_boxes(css(".keys button"))
+    tab.tap("{letter}")
+    wait(1s)
+    expect tab.bounding_boxes(css(".keys button")) == keys
+  }
+}
