@@ -221,8 +221,8 @@ test "however the phone is scrolled, a tap on a key moves none, and stays out of
 }
 
 test "at the foot of the page, a tap that shortens the list or the notes moves no key" {
-  (origin, sign, letters) = each(("Korima", "XX", "MIRAK"), ("Tomeka", "KKKKK", "MOKOO"))
-  tab = open_after(origin, [sign])
+  (origin, signs, letters) = each(("Korima", "", "MIRAK"), ("Tomeka", "KKKKK", "MOKOO"))
+  tab = open_after(origin, signs.words().list())
   tab.resize(390, 700)
   for letter in letters.chars {
     tab.scroll_by(css("html"), 0, 2000)

@@ -6,6 +6,8 @@ import ../rules/sign { longest_sign }
 import ./radio { Radio }
 
 pub view Desk() {
+  var scroll_at_tap = 0.0
+
   <form class="desk" on.submit={game.hold_up()}>
     <div class="outlook">
       <p id="forecast" class="forecast" aria-live="polite" aria-atomic="true"><ForecastWords/></p>
@@ -28,7 +30,7 @@ pub view Desk() {
         if game.lettered == "" { "Hold it up blank" } else { "Hold it up" }
       </button>
     </div>
-    <div class="keys" role="group" aria-label="The letters in this flight's names">
+    <div class="keys" role="group" aria-label="The letters in this flight's names" on.pointerdown={@scroll_at_tap = window.scroll_y}>
       for letter in game.flight.alphabet() {
         <Key class="key" on.press={game.add_letter("{Char(letter)}")}>"{Char(letter)}"</Key>
       }
@@ -36,6 +38,7 @@ pub view Desk() {
       <Key on.press={game.letter("")}>"Blank"</Key>
       <span class="end"><Radio/></span>
     </div>
+    if game.draft is not none { <div class="strut" style.top="{@scroll_at_tap}px"></div> }
   </form>
 }
 
