@@ -31,7 +31,6 @@ proof fn query_reads_back(digits: [u8]) {
   spec query = "shift=" + digits
   prove query.parts('&') == [query]
   prove query == "shift" + ['='] + digits
-  has_nothing_to_decode("shift")
   has_nothing_to_decode(digits)
 }
 
