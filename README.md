@@ -47,17 +47,15 @@ These must always hold:
 The owner has also decided these:
 
 - **Starting a shift asks first** if the current one is in progress. The report asks even when the number
-  is the same.
-  A shift is in progress when a sign has been held up or a hint taken, and someone is still waiting on
-  any flight. The question gives the shift's number, signs and stars, and opens with the focus on
-  keeping it. Keeping it or pressing Escape changes nothing, and a double click or a second Enter is
+  is the same. A shift is in progress when a sign has been held up or a hint taken, and someone is still
+  waiting on any flight. The question gives the shift's number, signs and stars, and opens with the focus
+  on keeping it. Keeping it or pressing Escape changes nothing, and a double click or a second Enter is
   never a yes. If the shift is untouched or over, the new one starts at once.
 - **A hint weighs every listed name that still fits** anyone who is waiting, on open and sealed lists
   alike, and the best of those is always on offer. It opens without a wait that a player would notice.
-- **A second tap never takes a hint.** For two seconds after a tap or click on anything else, Hint ignores
-  another on the same spot of the screen, which means within 24 pixels. The page can't know what was
-  meant, so that's all it goes by: a stray tap that's later or further off still costs the star, and one
-  that's meant has to be made again. A key always works.
+- **For two seconds after a tap or click on anything else, another on that spot takes no hint.** The page
+  can't know what was meant, so that's all it goes by. A stray tap that's later or further off still costs
+  the star, and one that was meant has to be made again. Enter and Space on Hint always work.
 - **Zuremal's par is 6,** in saved shifts too. An unlucky list can still put a par out of reach.
 - **A hint may show names from a sealed list.** That is what the star buys. Its numbers count listed
   names, and on a sealed flight it says so. Taking one changes nothing in the notebook, which is free.
@@ -165,7 +163,8 @@ These are only tested:
   behind the other (two_tabs.tests).
 - That the page and its dialogs fit a screen from 320 pixels wide, and that the worst case stays in sight
   without moving the keys (screens.tests). A phone's own keyboard hasn't been tried.
-- That Enter holds up the sign after a click or tap on any button that letters it (views/desk.tests).
+- That Enter holds up the sign after a click or tap on any button that letters it (views/desk.tests),
+  and that a tap on a key moves none of them (screens.tests).
 - That a second tap or click doesn't take a hint, and that other presses do (stray_hint.tests). The touch
   screen is Chromium's imitation of one.
 - That the focus can be seen on the first screen (test/focus.py).
@@ -192,6 +191,8 @@ range, that a view asks about a traveler and a turn that exist, and that some sp
 - The worst case is given only above the field, and an open list no longer repeats it. A complaint takes
   its place. A repeated sign still sorts an open list, and still gets its verdicts in the notebook.
 - Tips that have been opened again stay open, until the player leaves the flight or reloads.
+- For a second tap on Hint, the same spot is anywhere within 24 pixels of the first, on the screen and not
+  on the page. Hint ignores that tap altogether, even if its star is already spent. A swipe isn't a tap.
 - A long flight's line-ups come ten signs to a page. Turning one goes to its top, and coming back to the
   flight starts at the first.
 - A sign such as AA gets no note on order if the name has fewer As, since the tile then has the count.
