@@ -30,7 +30,12 @@ pub view Desk() {
         if game.lettered == "" { "Hold it up blank" } else { "Hold it up" }
       </button>
     </div>
-    <div class="keys" role="group" aria-label="The letters in this flight's names" on.pointerdown={@scroll_at_tap = window.scroll_y}>
+    <div
+      class="keys"
+      role="group"
+      aria-label="The letters in this flight's names"
+      on.pointerdown={@scroll_at_tap = window.scroll_y}
+    >
       for letter in game.flight.alphabet() {
         <Key class="key" on.press={game.add_letter("{Char(letter)}")}>"{Char(letter)}"</Key>
       }
