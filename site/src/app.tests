@@ -1,6 +1,6 @@
 // In shift 1, the first traveler is MIRAK.
-import test_tabs { css, open_blank_tab, open_tab, role }
-import ./helpers { go_to, hold_up, logged }
+import test_tabs { css, open_tab, role }
+import ./helpers { go_to, hold_up, logged, open_save }
 
 with test_tabs
 
@@ -160,9 +160,7 @@ test "the player is told when their shift can't be read, until they play on" {
 }
 
 test "they're told so too when a link starts the fresh shift" {
-  tab = open_blank_tab()
-  tab.store(:local, "shift", "damaged")
-  tab.visit("/?shift=7")
+  tab = open_save("damaged", address: "/?shift=7")
   expect tab.is_visible("Shift 7 · ★ 0") and tab.is_visible(unreadable_notice)
   expect tab.stored(:local, "shift.unread") == "damaged"
   hold_up(tab, "KIM")
@@ -173,9 +171,7 @@ test "a save that's cut short or has lost a character is either loaded or report
   set_time_limit(120s)
   whole = `{"number":17,"log":[{"flight":"dusk","move":{"hold_up":"HELIO"}}]}`
   at = each(0..whole.size)
-  tab = open_blank_tab()
-  tab.store(:local, "shift", "{whole[..at]}{each("", whole[at + 1..])}")
-  tab.visit("/")
+  tab = open_save("{whole[..at]}{each("", whole[at + 1..])}")
   is_loaded = logged(tab).size > 0
   expect is_loaded != tab.is_visible(unreadable_notice)
 }

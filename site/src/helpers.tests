@@ -21,13 +21,6 @@ pub fn open_after(origin: Str, signs: [Str]) -> BrowserTab {
 // The words of all that matches, on one line.
 pub fn line(tab: BrowserTab, selector: Str) -> Text { tab.texts(css(selector)).join(" ") }
 
-pub fn open_shift(number: Int) -> BrowserTab {
-  tab = open_blank_tab(browser: "shift {number}")
-  tab.store(:local, "shift", "\{\"number\": {number}, \"log\": []}")
-  tab.visit("/")
-  tab
-}
-
 // Opens the report, and presses its button to start this shift.
 pub fn ask_to_start(tab: BrowserTab, number: Int) {
   tab.click(css(".masthead button:last-child"))
@@ -48,15 +41,24 @@ pub fn nonsense(count: Size) -> List<Text> {
   })
 }
 
-// The save of a shift in which only these signs have been held up, on the flight with this name.
-pub fn save_of(number: Int, flight: Str, signs: [Text]) -> Text {
-  log = signs.map(sign => `{"flight":"` + flight + `","move":{"hold_up":"` + sign + `"}}`)
+// The save of a shift in which these signs have been held up, on the flight with this name, and
+// then perhaps a hint taken. A test of an old or a damaged save writes its own text instead, so
+// that it can't change along with this.
+pub fn save_of(number: Int, flight: Str, signs: [Text], has_hint: Bool = false) -> Text {
+  var moves = signs.map(sign => `{"hold_up":"` + sign + `"}`)
+  if has_hint { moves.push(`"take_hint"`) }
+  log = moves.map(move => `{"flight":"` + flight + `","move":` + move + "}")
   "\{\"number\":{number},\"log\":[{log.join(",")}]}"
 }
 
-pub fn open_save(save: Str) -> BrowserTab {
-  tab = open_blank_tab()
+pub fn open_save(save: Str, address: Str = "/", browser: Str = "tab") -> BrowserTab {
+  tab = open_blank_tab(browser: browser)
   tab.store(:local, "shift", save)
-  tab.visit("/")
+  tab.visit(address)
   tab
+}
+
+// Each number has a browser of its own, so that two shifts can be played side by side.
+pub fn open_shift(number: Int) -> BrowserTab {
+  open_save(save_of(number, "dawn", []), browser: "shift {number}")
 }

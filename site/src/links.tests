@@ -1,6 +1,8 @@
 // Opening a link to a shift.
 import test_tabs { BrowserTab, css, open_blank_tab, open_tab }
-import ./helpers { ask_to_start, go_to, hold_up, line, logged, open_after, open_save, stakes }
+import ./helpers {
+  ask_to_start, go_to, hold_up, line, logged, open_after, open_save, save_of, stakes,
+}
 
 with test_tabs
 
@@ -91,12 +93,14 @@ test "a link to the shift in progress goes on with it, in this tab or another" {
 }
 
 test "a link to the saved shift opens just what the plain address does, and writes nothing" {
-  log = each(
-    "",
-    `{"flight": "dusk", "move": "take_hint"}`,
-    `{"flight": "dawn", "move": {"hold_up": "RILAMAK"}}`,
+  compact = each(
+    save_of(7, "dawn", []),
+    save_of(7, "dusk", [], has_hint: true),
+    save_of(7, "dawn", ["RILAMAK"]),
   )
-  save = `{"number": 7, "log": [` + log + "]}"
+
+  // The page writes no spaces, so these would go if it wrote the same shift back.
+  save = compact.replace(":", ": ")
   plain = open_save(save)
   plain.set_storage_full(each(false, true))
   before = plain.screen()
@@ -149,7 +153,7 @@ test "a link's question follows another tab's signs, and is dropped if that star
 test "a yes to a link doesn't cover moves that its tab hasn't heard of" {
   tab = open_after("Korima", ["KIM"])
   tab.visit("/?shift=7")
-  save = "\{\"number\":{each(1, 2)},\"log\":[\{\"flight\":\"dusk\",\"move\":\"take_hint\"}]}"
+  save = save_of(each(1, 2), "dusk", [], has_hint: true)
   tab.store(:local, "shift", save, is_heard: false)
   tab.click("Clear it and start shift 7")
   expect tab.stored(:local, "shift") == save

@@ -1,10 +1,10 @@
 // Two tabs share one save, and either may be behind the other.
 import test_tabs { BrowserTab, css, open_tab }
-import ./helpers { ask_to_start, hold_up, stakes }
+import ./helpers { ask_to_start, hold_up, save_of, stakes }
 
 with test_tabs
 
-const second_shift = `{"number":2,"log":[{"flight":"dawn","move":{"hold_up":"AAA"}}]}`
+const second_shift = save_of(2, "dawn", ["AAA"])
 
 test "a hint that's asked for in one shift doesn't cost a star in another" {
   tab = open_tab("/")
@@ -93,7 +93,7 @@ test "whatever another tab does, a dialog is either as a new tab would show it o
   }
 }
 
-const first_shift = `{"number":1,"log":[{"flight":"dusk","move":{"hold_up":"HELIO"}}]}`
+const first_shift = save_of(1, "dusk", ["HELIO"])
 
 test "a tab that takes its shift to be untouched asks before it clears another tab's signs" {
   tab = open_tab("/")

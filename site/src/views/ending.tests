@@ -1,4 +1,4 @@
-import test_tabs { BrowserTab, css, open_blank_tab, open_tab }
+import test_tabs { BrowserTab, css, open_tab }
 import ../helpers { go_to, hold_up, line, nonsense, open_save, save_of }
 
 with test_tabs
@@ -86,10 +86,14 @@ test "seven signs miss Zuremal's par" {
 }
 
 test "a shift that was saved when Zuremal's par was 5 is scored by the new one" {
-  log = six_signs.map(sign => `{"flight":"afternoon","move":{"hold_up":"` + sign + `"}}`)
-  tab = open_blank_tab()
-  tab.store(:local, "shift", `{"number":1,"log":[` + log.join(",") + "]}")
-  tab.visit("/")
+  tab = open_save(
+    `{"number":1,"log":[{"flight":"afternoon","move":{"hold_up":"JUE"}},`
+      + `{"flight":"afternoon","move":{"hold_up":"JEREJ"}},`
+      + `{"flight":"afternoon","move":{"hold_up":"LAZ"}},`
+      + `{"flight":"afternoon","move":{"hold_up":"MUJU"}},`
+      + `{"flight":"afternoon","move":{"hold_up":"LUJ"}},`
+      + `{"flight":"afternoon","move":{"hold_up":"EREMEJ"}}]}`
+  )
   expect tab.is_visible("Shift 1 · ★ 3") and tab.count(css(".result .won")) == 3
 }
 

@@ -1,6 +1,6 @@
 // In shift 1, the traveler from Tomeka is MOKO, and those from Vasiro are VIRIV, ALOS and RAVOS.
-import test_tabs { css, open_blank_tab, open_tab }
-import ../helpers { ask_to_start, go_to, hold_up, line, open_after, open_shift }
+import test_tabs { css, open_tab }
+import ../helpers { ask_to_start, go_to, hold_up, line, open_after, open_save, open_shift }
 import ../rules/shift { Shift }
 
 with test_tabs
@@ -88,11 +88,10 @@ test "a screen reader gets each tile's count and each place's letters in words" 
 }
 
 test "a save from before the notebook had spellings opens with them" {
-  tab = open_blank_tab()
-  moves = [`{"hold_up":"TOKO"}`, `"take_hint"`, `{"hold_up":"NOKO"}`]
-  log = moves.map(move => "\{\"flight\":\"noon\",\"move\":{move}}").join(",")
-  tab.store(:local, "shift", "\{\"number\":1,\"log\":[{log}]}")
-  tab.visit("/")
+  tab = open_save(
+    `{"number":1,"log":[{"flight":"noon","move":{"hold_up":"TOKO"}},`
+      + `{"flight":"noon","move":"take_hint"},{"flight":"noon","move":{"hold_up":"NOKO"}}]}`
+  )
   expect line(tab, ".total, .spelling") == "1 spelling fits MOKO"
 }
 
