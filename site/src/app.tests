@@ -1,14 +1,11 @@
 // In shift 1, the first traveler is MIRAK.
 import test_tabs { css, open_tab, role }
-import ./helpers { go_to, hold_up, logged, open_save }
+import ./helpers { go_to, hold_up, logged, open_after, open_save }
 
 with test_tabs
 
 test "each sign is logged with its answer, newest first" {
-  tab = open_tab("/")
-  hold_up(tab, "mirik")
-  hold_up(tab, "")
-  hold_up(tab, "RIKA")
+  tab = open_after("Korima", ["mirik", "", "RIKA"])
   expect logged(tab) == ["3", "RIKA", "3", "2", "blank", "5", "1", "MIRIK", "1"]
 }
 
@@ -30,9 +27,7 @@ test "pressing Enter twice doesn't hold up a blank sign" {
 }
 
 test "a repeat or a sign with a digit is refused, and costs nothing" {
-  tab = open_tab("/")
-  hold_up(tab, "KIM")
-  hold_up(tab, "kim")
+  tab = open_after("Korima", ["KIM", "kim"])
   expect tab.is_visible("You've already held that one up.")
   hold_up(tab, "R2D2")
   expect tab.is_visible("A sign takes up to 10 letters, from A to Z.")
@@ -40,8 +35,7 @@ test "a repeat or a sign with a digit is refused, and costs nothing" {
 }
 
 test "the round and its name outlast a reload" {
-  tab = open_tab("/")
-  hold_up(tab, "MIRIK")
+  tab = open_after("Korima", ["MIRIK"])
   tab.reload()
   expect logged(tab) == ["1", "MIRIK", "1"]
   hold_up(tab, "MIRAK")
@@ -59,8 +53,7 @@ test "two tabs play the same round" {
 }
 
 test "a damaged save starts a fresh shift" {
-  tab = open_tab("/")
-  hold_up(tab, "KIM")
+  tab = open_after("Korima", ["KIM"])
   tab.store(:local, "shift", `{"number": 0}`)
   tab.reload()
   hold_up(tab, "MIRIK")
@@ -133,8 +126,7 @@ test "the game goes on when the browser can't save it" {
 }
 
 test "a shift that's started while the browser can't save is played, and is saved once it can be" {
-  tab = open_tab("/")
-  hold_up(tab, "MIRAK")
+  tab = open_after("Korima", ["MIRAK"])
   tab.set_storage_full(true)
   tab.click("Shift 1 · ★ 3")
   tab.click("Start that shift")

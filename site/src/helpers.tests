@@ -1,7 +1,14 @@
-import test_tabs { BrowserTab, css, open_blank_tab, open_tab }
+import test_tabs { BrowserTab, css, open_blank_tab }
+
+// Its label changes with the shift and its stars.
+pub const report_button = css(".masthead button:last-child")
+
+pub fn letter_sign(tab: BrowserTab, sign: Str) {
+  if sign.is_empty() { tab.click("Blank") } else { tab.type("Your sign", sign) }
+}
 
 pub fn hold_up(tab: BrowserTab, sign: Str) {
-  if sign.is_empty() { tab.click("Blank") } else { tab.type("Your sign", sign) }
+  letter_sign(tab, sign)
   tab.click(css("#hold-up"))
 }
 
@@ -10,9 +17,20 @@ pub fn logged(tab: BrowserTab) -> List<Text> { tab.texts(css(".sign-log tbody td
 
 pub fn go_to(tab: BrowserTab, origin: Str) { tab.click(css(".board .origin", text: origin)) }
 
-// Opens shift 1 at this flight, and holds up these signs.
-pub fn open_after(origin: Str, signs: [Str]) -> BrowserTab {
-  tab = open_tab("/")
+// A window's size in pixels. Only a test that runs in Chromium can tell one from another.
+pub data Screen { width: Int, height: Int, has_touch: Bool = false }
+
+pub const touch_phone = Screen { width: 390, height: 700, has_touch: true }
+
+// Opens shift 1, goes to this flight, and holds up these signs.
+pub fn open_after(origin: Str, signs: [Str], screen: Screen? = none) -> BrowserTab {
+  tab = open_blank_tab()
+  if screen is some(chosen) {
+    if chosen.has_touch { tab.add_touch_screen() }
+    tab.resize(chosen.width, chosen.height)
+  }
+
+  tab.visit("/")
   go_to(tab, origin)
   for sign in signs { hold_up(tab, sign) }
   tab
@@ -23,7 +41,7 @@ pub fn line(tab: BrowserTab, selector: Str) -> Text { tab.texts(css(selector)).j
 
 // Opens the report, and presses its button to start this shift.
 pub fn ask_to_start(tab: BrowserTab, number: Int) {
-  tab.click(css(".masthead button:last-child"))
+  tab.click(report_button)
   tab.type(css(".report input"), "{number}")
   tab.click("Start that shift")
 }

@@ -1,14 +1,14 @@
 // Opening a link to a shift.
 import test_tabs { BrowserTab, css, open_blank_tab, open_tab }
 import ./helpers {
-  ask_to_start, go_to, hold_up, line, logged, open_after, open_save, save_of, stakes,
+  ask_to_start, go_to, hold_up, logged, open_after, open_save, report_button, save_of, stakes,
 }
 
 with test_tabs
 
 // The shift, its stars, the chosen flight and that flight's signs.
 fn standing(tab: BrowserTab) -> Text {
-  line(tab, ".masthead button:last-child, [aria-selected=true] .origin, .tally b")
+  (tab.texts(report_button) + tab.texts(css("[aria-selected=true] .origin, .tally b"))).join(" ")
 }
 
 test "a link starts its shift on Korima" {

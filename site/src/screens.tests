@@ -1,8 +1,9 @@
 // What a player can see on a small screen. These need layout, so they run in Chromium.
-import test_tabs { BoundingBox, BrowserTab, css, open_blank_tab, open_tab, wait }
+import test_tabs { BoundingBox, BrowserTab, css, open_tab, wait }
 import ./rules/flights { Flight }
 import ./helpers {
-  ask_to_start, go_to, hold_up, line, nonsense, open_after, open_save, open_shift, save_of,
+  Screen, ask_to_start, go_to, hold_up, line, nonsense, open_after, open_save, open_shift,
+  report_button, save_of, touch_phone,
 }
 
 with test_tabs
@@ -17,9 +18,7 @@ test "on a phone, the help opens at its start" {
 }
 
 test "on a phone that's on its side, a hint opens at its advice" {
-  tab = open_tab("/")
-  tab.resize(740, 360)
-  go_to(tab, "Zuremal")
+  tab = open_after("Zuremal", [], screen: Screen { width: 740, height: 360 })
   tab.click(css("#hint"))
   expect tab.bounding_box(css("dialog h2")).y > tab.bounding_box(css("dialog")).y
 }
@@ -31,9 +30,7 @@ fn is_level_with(inner: BoundingBox, outer: BoundingBox) -> Bool {
 test "on any screen, each dialog opens with its title and the focus in sight" {
   set_time_limit(120s)
   (width, height) = each((320, 480), (360, 640), (568, 280), (740, 360), (1280, 600))
-  tab = open_tab("/")
-  tab.resize(width, height)
-  go_to(tab, "Zuremal")
+  tab = open_after("Zuremal", [], screen: Screen { width, height })
   for opener in dialog_openers {
     tab.click(opener)
     frame = tab.bounding_box(css("dialog"))
@@ -46,9 +43,7 @@ test "on any screen, each dialog opens with its title and the focus in sight" {
 }
 
 test "on a narrow phone, the report shows all three of a flight's stars" {
-  tab = open_tab("/")
-  tab.resize(320, 640)
-  hold_up(tab, "MIRAK")
+  tab = open_after("Korima", ["MIRAK"], screen: Screen { width: 320, height: 640 })
   tab.click("Shift 1 · ★ 3")
   frame = tab.bounding_box(css("dialog"))
   stars = tab.bounding_boxes(css("dialog .won"))
@@ -56,10 +51,7 @@ test "on a narrow phone, the report shows all three of a flight's stars" {
 }
 
 test "on a narrow phone, a heading for two travelers stays on the clipboard" {
-  tab = open_tab("/")
-  tab.resize(320, 640)
-  go_to(tab, "Zuremal")
-  hold_up(tab, "ZUREMALJAM")
+  tab = open_after("Zuremal", ["ZUREMALJAM"], screen: Screen { width: 320, height: 640 })
   expect tab.is_visible("Beard and Headphones: 15 names fit")
   expect not tab.overflows_horizontally(css(".clipboard"))
 }
@@ -77,13 +69,11 @@ fn overfull_panels(tab: BrowserTab) -> List<Text> {
 
 test "at any width, nothing spills out of a panel, in play, in a dialog or at the end" {
   set_time_limit(120s)
-  tab = open_tab("/")
-  tab.resize(each(320, 360, 545, 930), 640)
+  screen = Screen { width: each(320, 360, 545, 930), height: 640 }
   (origin, names) = each(("Zuremal", "MUJU LUJ EREMEJ"), ("Vasiro", "VIRIV ALOS RAVOS"))
-  go_to(tab, origin)
 
   // These are as long as a sign can be, and leave two travelers under one heading.
-  for sign in ["ZUREMALJAM", "WWWWWWWWWW"] { hold_up(tab, sign) }
+  tab = open_after(origin, ["ZUREMALJAM", "WWWWWWWWWW"], screen: screen)
   expect overfull_panels(tab) == []
   for opener in dialog_openers {
     tab.click(opener)
@@ -96,16 +86,14 @@ test "at any width, nothing spills out of a panel, in play, in a dialog or at th
     expect overfull_panels(tab) == []
   }
 
-  tab.click(css(".masthead button:last-child"))
+  tab.click(report_button)
   expect overfull_panels(tab) == []
 }
 
 test "on any screen, the question before clearing a shift is all in sight" {
   set_time_limit(120s)
   (width, height) = each((320, 480), (568, 280), (1280, 600))
-  tab = open_tab("/")
-  tab.resize(width, height)
-  hold_up(tab, "KIM")
+  tab = open_after("Korima", ["KIM"], screen: Screen { width, height })
   ask_to_start(tab, 999_999)
   expect overfull_panels(tab) == []
   window = BoundingBox { x: 0.0, y: 0.0, width: F64(width), height: F64(height) }
@@ -119,8 +107,7 @@ fn is_in_sight(tab: BrowserTab, selector: Str) -> Bool {
 }
 
 test "on a phone, the field and the worst case are seen together, and the keys stay put" {
-  tab = open_after("Selvadi", [])
-  tab.resize(390, 700)
+  tab = open_after("Selvadi", [], screen: Screen { width: 390, height: 700 })
   keys = tab.bounding_boxes(css(".keys button"))
   for key in "resad".chars { tab.press("{key}") }
   expect line(tab, ".forecast b") == "16 names"
@@ -205,11 +192,7 @@ test "on a phone, each page of a long flight's line-ups fits, and opens at its t
 }
 
 test "however the phone is scrolled, a tap on a key moves none, and stays out of the field" {
-  tab = open_blank_tab()
-  tab.add_touch_screen()
-  tab.resize(390, 700)
-  tab.visit("/")
-  go_to(tab, "Vasiro")
+  tab = open_after("Vasiro", [], screen: touch_phone)
   tab.scroll_by(css("html"), 0, tab.bounding_box("V").y - each(5.0, 40.0, 400.0))
   wait(1s)
   keys = tab.bounding_boxes(css(".keys button"))

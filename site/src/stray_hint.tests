@@ -1,7 +1,7 @@
 // A tap can move the page, and leave Hint under the finger. These need layout, so they run in
 // Chromium.
-import test_tabs { BrowserTab, css, open_blank_tab, wait }
-import ./helpers { go_to, hold_up, line }
+import test_tabs { BrowserTab, css, wait }
+import ./helpers { line, open_after, touch_phone }
 
 with test_tabs
 
@@ -33,16 +33,6 @@ fn scroll_to_middle(tab: BrowserTab, target: Str) {
   wait(1s)
 }
 
-fn open_phone(origin: Str, sign: Str) -> BrowserTab {
-  tab = open_blank_tab()
-  tab.add_touch_screen()
-  tab.resize(390, 700)
-  tab.visit("/")
-  go_to(tab, origin)
-  hold_up(tab, sign)
-  tab
-}
-
 fn is_on_hint(tab: BrowserTab, spot: Spot) -> Bool {
   box = tab.bounding_box(css("#hint"))
   box.x <= spot.x <= box.x + box.width and box.y <= spot.y <= box.y + box.height
@@ -54,7 +44,7 @@ fn has_taken_hint(tab: BrowserTab) -> Bool {
 
 test "a second tap where a tile was doesn't take a hint, and a tap three seconds later does" {
   set_time_limit(120s)
-  tab = open_phone("Vasiro", "SAL")
+  tab = open_after("Vasiro", ["SAL"], screen: touch_phone)
   letter = each("V", "R", "S")
   tile = css(".notes:last-of-type .tile[aria-label^={letter}]")
   scroll_to_middle(tab, tile)
@@ -100,7 +90,7 @@ test "whatever was pressed, its spot takes no hint for two seconds, however ofte
     ("Vasiro", css(".notes:last-of-type .tiles")),
     ("Vasiro", css(".sign-log th:last-child")),
   )
-  tab = open_phone(origin, "")
+  tab = open_after(origin, [""], screen: touch_phone)
   spot = press_in_line(tab, pointer, target)
   bring_hint_to(tab, spot)
   for (pause, slip) in [(100ms, 0.0), (600ms, 0.0), (500ms, -23.0), (650ms, 12.0)] {
@@ -116,7 +106,7 @@ test "whatever was pressed, its spot takes no hint for two seconds, however ofte
 
 test "that goes for a press in a dialog too, and for one before the last" {
   pointer = each(Pointer.finger, :mouse)
-  tab = open_phone("Vasiro", "")
+  tab = open_after("Vasiro", [""], screen: touch_phone)
   scroll_to_middle(tab, css("#hint"))
   spot = middle_of(tab, css("#hint"))
   tab.press_in("How to play", "enter")
@@ -130,7 +120,7 @@ test "that goes for a press in a dialog too, and for one before the last" {
 }
 
 test "meanwhile, a key or a press on another part of Hint takes one" {
-  tab = open_phone("Vasiro", "")
+  tab = open_after("Vasiro", [""], screen: touch_phone)
   spot = press_in_line(tab, :finger, css(".scene"))
   bring_hint_to(tab, spot)
   wait(600ms)
@@ -145,7 +135,7 @@ test "meanwhile, a key or a press on another part of Hint takes one" {
 }
 
 test "a finger that scrolls the page isn't a tap, where it lands or where it lifts" {
-  tab = open_phone("Vasiro", "")
+  tab = open_after("Vasiro", [""], screen: touch_phone)
   scroll_to_middle(tab, css(".intro"))
   start = Spot { x: middle_of(tab, css("#hint")).x, y: 350.0 }
   top = tab.bounding_box(css("html")).y

@@ -1,6 +1,6 @@
 // Two tabs share one save, and either may be behind the other.
 import test_tabs { BrowserTab, css, open_tab }
-import ./helpers { ask_to_start, hold_up, save_of, stakes }
+import ./helpers { ask_to_start, hold_up, open_after, report_button, save_of, stakes }
 
 with test_tabs
 
@@ -63,7 +63,6 @@ test "the report doesn't offer the shift that another tab is playing as the next
 
 type Step = sign | hint | next_shift
 
-const report_button = css(".masthead button:last-child")
 const yes_button = css("[role=alertdialog] button:first-child")
 
 fn take_step(tab: BrowserTab, step: Step, turn: Int) {
@@ -117,8 +116,7 @@ test "a yes doesn't cover signs that the question didn't know of, even if it's p
 }
 
 test "a yes to losing one shift doesn't clear another" {
-  tab = open_tab("/")
-  hold_up(tab, "KIM")
+  tab = open_after("Korima", ["KIM"])
   ask_to_start(tab, 3)
   tab.store(:local, "shift", second_shift, is_heard: false)
   tab.click(yes_button)

@@ -1,13 +1,11 @@
 // In shift 1, the travelers from Zuremal are MUJU, LUJ and EREMEJ.
-import test_tabs { css, open_tab }
-import ../helpers { go_to, hold_up, logged }
+import test_tabs { css }
+import ../helpers { go_to, hold_up, logged, open_after }
 
 with test_tabs
 
 test "three travelers answer at once, and one who's been met stops" {
-  tab = open_tab("/")
-  go_to(tab, "Zuremal")
-  hold_up(tab, "LUJ")
+  tab = open_after("Zuremal", ["LUJ"])
   expect tab.texts(css(".bubble .headline")) == ["2", "LUJ", "5"]
   expect tab.count(css(".traveler.met")) == 1
   hold_up(tab, "MEZE")
@@ -18,8 +16,7 @@ test "three travelers answer at once, and one who's been met stops" {
 }
 
 test "the board counts who's waiting, and shows a finished flight's stars" {
-  tab = open_tab("/")
-  for sign in ["A", "B", "C", "MIRAK"] { hold_up(tab, sign) }
+  tab = open_after("Korima", ["A", "B", "C", "MIRAK"])
   go_to(tab, "Zuremal")
   hold_up(tab, "MUJU")
   expect tab.texts(css(".board .state"))[1..]
@@ -29,8 +26,7 @@ test "the board counts who's waiting, and shows a finished flight's stars" {
 }
 
 test "a flight keeps its signs while you're away, but a draft doesn't follow you" {
-  tab = open_tab("/")
-  hold_up(tab, "KIM")
+  tab = open_after("Korima", ["KIM"])
   tab.type("Your sign", "AROM")
   go_to(tab, "Heviron")
   expect tab.value("Your sign") == "" and logged(tab).is_empty()
@@ -39,9 +35,7 @@ test "a flight keeps its signs while you're away, but a draft doesn't follow you
 }
 
 test "a reload comes back to the flight that was last played" {
-  tab = open_tab("/")
-  go_to(tab, "Selvadi")
-  hold_up(tab, "")
+  tab = open_after("Selvadi", [""])
   tab.reload()
   expect tab.texts(css("[aria-selected=true] .origin")) == ["Selvadi"]
 }

@@ -1,5 +1,5 @@
-import test_tabs { BrowserTab, css, open_tab }
-import ../helpers { go_to, hold_up }
+import test_tabs { BrowserTab, css }
+import ../helpers { hold_up, open_after }
 
 with test_tabs
 
@@ -11,9 +11,7 @@ fn is_face_of(tab: BrowserTab, place: Str, look: Look) -> Bool {
 }
 
 test "each traveler's results are shown beside their own face" {
-  tab = open_tab("/")
-  go_to(tab, "Vasiro")
-  hold_up(tab, "")
+  tab = open_after("Vasiro", [""])
   expect tab.texts(css(".sign-log .who")) == ["Sun hat", "Beard", "Headphones"]
   for at, look in party {
     expect is_face_of(tab, ".sign-log th:nth-child({at + 3})", look)

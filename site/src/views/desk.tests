@@ -1,5 +1,5 @@
 import test_tabs { BrowserTab, css, open_tab }
-import ../helpers { go_to, hold_up, line, logged, open_after }
+import ../helpers { go_to, hold_up, letter_sign, line, logged, open_after }
 import ./words { sign_in_words }
 
 with test_tabs
@@ -7,7 +7,7 @@ with test_tabs
 const tells_nothing = "This sign would tell nothing."
 
 fn forecast_for(tab: BrowserTab, sign: Str) -> Text {
-  if sign.is_empty() { tab.click("Blank") } else { tab.type("Your sign", sign) }
+  letter_sign(tab, sign)
   line(tab, ".forecast")
 }
 

@@ -1,5 +1,5 @@
 import test_tabs { BrowserTab, css, open_tab }
-import ../helpers { go_to, hold_up, line, nonsense, open_save, save_of }
+import ../helpers { go_to, hold_up, line, nonsense, open_after, open_save, save_of }
 
 with test_tabs
 
@@ -13,8 +13,7 @@ fn captions(tab: BrowserTab, sign: Int, tag: Str) -> List<Text> {
 }
 
 test "the ending lines each sign up against the name" {
-  tab = open_tab("/")
-  for sign in ["AMIRO", "", "MIRAK"] { hold_up(tab, sign) }
+  tab = open_after("Korima", ["AMIRO", "", "MIRAK"])
   expect drawn(tab, 1, "top") == "AMIRO·"
   expect drawn(tab, 1, "symbol") == "×|||↓+"
   expect drawn(tab, 1, "bottom") == "·MIRAK"
@@ -28,9 +27,7 @@ test "the ending lines each sign up against the name" {
 }
 
 test "with three travelers, every sign meets every name" {
-  tab = open_tab("/")
-  go_to(tab, "Zuremal")
-  for sign in ["LUJ", "MUJU", "EREMEJ"] { hold_up(tab, sign) }
+  tab = open_after("Zuremal", ["LUJ", "MUJU", "EREMEJ"])
   expect tab.is_visible("Welcome, MUJU, LUJ and EREMEJ!") and tab.is_focused(css("#result"))
   expect tab.count(css(".alignment")) == 9
   expect drawn(tab, 1, "bottom") == "MUJULUJEREMEJ"
@@ -38,9 +35,7 @@ test "with three travelers, every sign meets every name" {
 }
 
 test "each of three travelers has their own answers and names left, until they're met" {
-  tab = open_tab("/")
-  go_to(tab, "Zuremal")
-  for sign in ["MUJA", "", "LUJ", "MUJU", "EREMEJ"] { hold_up(tab, sign) }
+  tab = open_after("Zuremal", ["MUJA", "", "LUJ", "MUJU", "EREMEJ"])
   expect captions(tab, 1, "b") == ["1 edit", "2 edits", "5 edits"]
   expect captions(tab, 1, "small") == ["2 names left", "3 names left", "10 names left"]
 
@@ -66,21 +61,17 @@ test "the result says which stars were won, and leads to the next flight" {
   expect tab.texts(css(".sheet h3")) == ["Glasses: 50 names fit"]
 }
 
-const six_signs: List<Text> = ["JUE", "JEREJ", "LAZ", "MUJU", "LUJ", "EREMEJ"]
+const six_signs: [Str] = ["JUE", "JEREJ", "LAZ", "MUJU", "LUJ", "EREMEJ"]
 
 test "six signs keep to Zuremal's par" {
-  tab = open_tab("/")
-  go_to(tab, "Zuremal")
-  for sign in six_signs { hold_up(tab, sign) }
+  tab = open_after("Zuremal", six_signs)
   expect tab.texts(css(".result .won")) == ["★Everyone met", "★6 signs or fewer", "★No hints"]
   tab.click("Shift 1 · ★ 3")
   expect tab.texts(css(".report tbody td:nth-child(4)")) == ["3", "4", "9", "6", "6", "15"]
 }
 
 test "seven signs miss Zuremal's par" {
-  tab = open_tab("/")
-  go_to(tab, "Zuremal")
-  hold_up(tab, "")
+  tab = open_after("Zuremal", [""])
   for sign in six_signs { hold_up(tab, sign) }
   expect tab.texts(css(".result .won")) == ["★Everyone met", "★No hints"]
 }

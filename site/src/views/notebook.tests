@@ -96,8 +96,7 @@ test "a save from before the notebook had spellings opens with them" {
 }
 
 test "nonsense signs fill in the length, the letters and their order" {
-  tab = open_tab("/")
-  go_to(tab, "Tomeka")
+  tab = open_after("Tomeka", [])
   expect tab.count(css(".sheet")) == 0
   tab.click("Find the length")
   tab.click("Hold it up blank")
@@ -118,9 +117,7 @@ test "nonsense signs fill in the length, the letters and their order" {
 }
 
 test "a guess is checked against the answers, without giving the name away" {
-  tab = open_tab("/")
-  go_to(tab, "Tomeka")
-  for sign in ["", "OOOOO"] { hold_up(tab, sign) }
+  tab = open_after("Tomeka", ["", "OOOOO"])
   tab.type("Your sign", "TOMEK")
   expect tab.texts(css(".verdict")) == ["TOMEK would have said 5 to a blank sign, not 4."]
   tab.type("Your sign", "MOKA")
@@ -134,8 +131,7 @@ test "a guess is checked against the answers, without giving the name away" {
 }
 
 test "the player is told that no consonant follows itself, and such a word gets no verdict" {
-  tab = open_tab("/")
-  go_to(tab, "Tomeka")
+  tab = open_after("Tomeka", [])
   expect tab.has_text(css(".intro"), "no consonant is the same as the consonant before it")
   hold_up(tab, "TOKO")
   tab.type("Your sign", "NOKO")
@@ -145,9 +141,7 @@ test "the player is told that no consonant follows itself, and such a word gets 
 }
 
 test "each of three travelers has their own notes" {
-  tab = open_tab("/")
-  go_to(tab, "Vasiro")
-  for sign in ["", "VVVVVV"] { hold_up(tab, sign) }
+  tab = open_after("Vasiro", ["", "VVVVVV"])
   expect tab.texts(css(".length")) == ["5 letters", "4 letters", "5 letters"]
   expect tab.texts(css(".tile:disabled small")) == ["×2", "×0", "×1"]
   hold_up(tab, "ALOS")
@@ -155,9 +149,7 @@ test "each of three travelers has their own notes" {
 }
 
 test "each of three travelers has their own orders" {
-  tab = open_tab("/")
-  go_to(tab, "Vasiro")
-  for sign in ["", "VR", "RV"] { hold_up(tab, sign) }
+  tab = open_after("Vasiro", ["", "VR", "RV"])
   expect tab.texts(css(".notes h3")) == ["Sun hat", "Beard", "Headphones"]
   expect tab.texts(css("[aria-label='Sun hat'] .orders li")) == ["has V…R", "has R…V"]
   expect tab.texts(css("[aria-label='Beard'] .orders li")) == ["no V…R", "no R…V"]
@@ -166,9 +158,7 @@ test "each of three travelers has their own orders" {
 }
 
 test "a guess is checked against each waiting traveler's own answers" {
-  tab = open_tab("/")
-  go_to(tab, "Vasiro")
-  for sign in ["", "VR"] { hold_up(tab, sign) }
+  tab = open_after("Vasiro", ["", "VR"])
   tab.type("Your sign", "RAVOS")
   expect tab.texts(css(".verdict")) == [
     "RAVOS would have said 4 to VR, not 3.",
@@ -183,9 +173,7 @@ test "a guess is checked against each waiting traveler's own answers" {
 }
 
 test "a run that may be shorter than the name counts nothing until the length is known" {
-  tab = open_tab("/")
-  go_to(tab, "Vasiro")
-  hold_up(tab, "VVVV")
+  tab = open_after("Vasiro", ["VVVV"])
   expect tab.count(css(".tile:disabled")) == 0
   hold_up(tab, "")
   expect tab.texts(css(".tile:disabled small")) == ["×2", "×0", "×1"]

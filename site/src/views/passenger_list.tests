@@ -1,7 +1,7 @@
 // The first list is AKIMI AROM ILIKARI KIM KIMAKOL KIROM LOMOLO MIKIR MIRAK MIRAMIR MIRIK MOROMIR
 // RIKA RILOMAK ROKOLIR, and the traveler is MIRAK.
 import test_tabs { BoundingBox, BrowserTab, css, open_tab, wait }
-import ../helpers { go_to, hold_up, line, open_after }
+import ../helpers { hold_up, line, open_after }
 
 with test_tabs
 
@@ -51,8 +51,7 @@ test "picking a name letters it, and Enter holds it up" {
 }
 
 test "after a pick, Backspace rubs out one letter, and the rest can be typed and held up" {
-  tab = open_tab("/")
-  go_to(tab, "Selvadi")
+  tab = open_after("Selvadi", [])
   tab.click("ARILI")
   tab.press("backspace")
   expect tab.value("Your sign") == "ARIL"
@@ -61,8 +60,7 @@ test "after a pick, Backspace rubs out one letter, and the rest can be typed and
 }
 
 test "travelers who have answered alike share their names, and the forecast takes the worst" {
-  tab = open_tab("/")
-  go_to(tab, "Zuremal")
+  tab = open_after("Zuremal", [])
   expect tab.texts(css(".sheet h3")) == ["All three: 30 names fit"]
   hold_up(tab, "ZUREMALJAM")
   expect tab.texts(css(".sheet h3"))

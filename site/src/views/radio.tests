@@ -4,8 +4,7 @@ import ../helpers { go_to, hold_up, line, logged, open_after }
 with test_tabs
 
 test "a hint shows each offer's worst case, and letters the smallest" {
-  tab = open_tab("/")
-  hold_up(tab, "")
+  tab = open_after("Korima", [""])
   tab.click("Hint (costs a star)")
 
   // AKIMI, KIROM, MIKIR, MIRAK and MIRIK are left, and would answer MIRIK with 4, 3, 2, 1 and 0.
@@ -19,9 +18,7 @@ test "a hint shows each offer's worst case, and letters the smallest" {
 }
 
 test "a hint weighs all three travelers, and offers a name for each" {
-  tab = open_tab("/")
-  go_to(tab, "Zuremal")
-  hold_up(tab, "MUJA")
+  tab = open_after("Zuremal", ["MUJA"])
   tab.click("Hint (costs a star)")
 
   // The first is MUJU or RUJA, and the second is LUJ, MEZA or RUJAZ, so RUJA would settle both. But
@@ -43,9 +40,7 @@ fn expect_advice(tab: BrowserTab, name: Str, worst_case: Int, rows: Int) {
 test "a first hint finds the best name on the whole list, whether that's open or sealed" {
   (origin, name, worst_case, rows) =
     each(("Selvadi", "RESAD", 16, 5), ("Tomeka", "NOKON", 69, 5), ("Vasiro", "LOROLO", 94, 7))
-  tab = open_tab("/")
-  go_to(tab, origin)
-  expect_advice(tab, name, worst_case, rows)
+  expect_advice(open_after(origin, []), name, worst_case, rows)
 }
 
 const counts_names = "These numbers count names on the sealed list."
@@ -64,9 +59,7 @@ test "on a sealed flight, a hint says that it counts names, and leaves the noteb
 }
 
 test "a later hint finds the best of the names that fit any of three travelers" {
-  tab = open_tab("/")
-  go_to(tab, "Vasiro")
-  hold_up(tab, "ROVOLO")
+  tab = open_after("Vasiro", ["ROVOLO"])
   expect tab.texts(css(".bubble .headline")) == ["6", "5", "3"]
   expect_advice(tab, "VASAL", 31, 7)
 }
@@ -84,8 +77,7 @@ test "a hint costs a star, even if it's closed and the page is reloaded" {
 
 test "hints alone meet three travelers on a sealed list" {
   set_time_limit(120s)
-  tab = open_tab("/")
-  go_to(tab, "Vasiro")
+  tab = open_after("Vasiro", [])
   for _ in 0..9 {
     if tab.count(css("#hint")) == 0 { break }
     tab.click(css("#hint"))

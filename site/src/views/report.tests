@@ -1,5 +1,5 @@
 import test_tabs { css, open_tab }
-import ../helpers { ask_to_start, go_to, hold_up, logged, stakes }
+import ../helpers { Screen, ask_to_start, go_to, hold_up, logged, open_after, stakes }
 import ../rules/flights { Flight }
 import ../rules/helpers as rule_helpers { travelers_of }
 
@@ -7,8 +7,7 @@ with test_tabs
 
 test "a whole shift, with one flight skipped until the end" {
   set_time_limit(120s)
-  tab = open_tab("/")
-  go_to(tab, "Selvadi")
+  tab = open_after("Selvadi", [])
   parties = ["RELASI", "MOKO", "LUJ MUJU EREMEJ", "VONELO LONIVI LEROLE", "VIRIV ALOS RAVOS"]
   for party in parties {
     for name in party.words() { hold_up(tab, name) }
@@ -24,9 +23,7 @@ test "a whole shift, with one flight skipped until the end" {
 }
 
 test "the report names only the travelers who have been met" {
-  tab = open_tab("/")
-  go_to(tab, "Zuremal")
-  hold_up(tab, "LUJ")
+  tab = open_after("Zuremal", ["LUJ"])
   tab.click("Shift 1 · ★ 0")
   expect tab.is_visible("Shift 1 so far")
   expect tab.texts(css(".report tbody td:nth-child(2)"))
@@ -49,8 +46,7 @@ test "a new shift has new passengers and no signs, and is saved" {
 }
 
 test "a bad number or a change of mind leaves the shift alone" {
-  tab = open_tab("/")
-  hold_up(tab, "KIM")
+  tab = open_after("Korima", ["KIM"])
   tab.click("Shift 1 · ★ 0")
   for typed in ["0", "", "soon", "1000000"] {
     tab.type(css(".report input"), typed)
@@ -70,8 +66,7 @@ test "the report says why a number that's too large is refused" {
 }
 
 test "a shift in progress is kept by Enter, and cleared by a yes" {
-  tab = open_tab("/")
-  hold_up(tab, "MIRAK")
+  tab = open_after("Korima", ["MIRAK"])
   go_to(tab, "Selvadi")
   hold_up(tab, "RESAD")
   ask_to_start(tab, 2)
@@ -116,9 +111,7 @@ test "a shift that's untouched or over is replaced with no question" {
 }
 
 test "keeping a shift leaves the save, the flight, the draft and the report as they were" {
-  tab = open_tab("/")
-  go_to(tab, "Heviron")
-  hold_up(tab, "HELIO")
+  tab = open_after("Heviron", ["HELIO"])
   tab.type("Your sign", "VON")
   tab.click("Shift 1 · ★ 0")
   tab.type(css(".report input"), "77")
@@ -131,8 +124,7 @@ test "keeping a shift leaves the save, the flight, the draft and the report as t
 }
 
 test "no number of Enters or spaces is a yes" {
-  tab = open_tab("/")
-  hold_up(tab, "KIM")
+  tab = open_after("Korima", ["KIM"])
   tab.click("Shift 1 · ★ 0")
   tab.press_in(each(css(".report input"), "Start that shift"), "enter")
   key = each("enter", "space")
@@ -141,10 +133,8 @@ test "no number of Enters or spaces is a yes" {
 }
 
 test "a double click leaves the question open, with the focus on keeping the shift" {
-  tab = open_tab("/")
   (width, height) = each((320, 480), (568, 280), (1280, 800))
-  tab.resize(width, height)
-  hold_up(tab, "KIM")
+  tab = open_after("Korima", ["KIM"], screen: Screen { width, height })
   tab.click("Shift 1 · ★ 0")
   tab.double_click("Start that shift")
   expect tab.is_focused("Keep this shift") and logged(tab) == ["1", "KIM", "4"]
@@ -155,8 +145,7 @@ test "a double click leaves the question open, with the focus on keeping the shi
 }
 
 test "after a yes, the focus goes back to the button that opened the report" {
-  tab = open_tab("/")
-  hold_up(tab, "KIM")
+  tab = open_after("Korima", ["KIM"])
   ask_to_start(tab, 2)
   tab.press_in("Clear it and start shift 2", "enter")
   expect tab.is_focused("Shift 2 · ★ 0")

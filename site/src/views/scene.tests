@@ -1,5 +1,5 @@
 import test_tabs { css, open_tab }
-import ../helpers { hold_up }
+import ../helpers { open_after }
 
 with test_tabs
 
@@ -16,8 +16,7 @@ test "the driver's sign shows the draft, and goes up with its answer" {
 }
 
 test "an old answer isn't shown beside a new draft" {
-  tab = open_tab("/")
-  hold_up(tab, "MIRIK")
+  tab = open_after("Korima", ["MIRIK"])
   expect tab.texts(css(".bubble .headline")) == ["1"]
   tab.click("M")
   expect tab.count(css(".bubble")) == 0

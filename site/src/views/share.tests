@@ -1,6 +1,6 @@
 // A page test's browser never refuses to copy, so test/copy_link.py tries that.
 import test_tabs { BrowserTab, css, open_tab }
-import ../helpers { ask_to_start, go_to, hold_up, line }
+import ../helpers { ask_to_start, go_to, hold_up, line, open_after, report_button }
 import ../rules/flights { Flight }
 import ../rules/helpers as rule_helpers { travelers_of }
 
@@ -9,15 +9,12 @@ with test_tabs
 const origin = "https://page.test"
 const button = "Copy a link to this shift"
 
-fn open_report(tab: BrowserTab) { tab.click(css(".masthead button:last-child")) }
-
 fn message(tab: BrowserTab) -> Text { line(tab, ".report .share [role=status] p") }
 
 test "the link is to the report's own shift, which copying leaves alone" {
-  tab = open_tab("/")
-  hold_up(tab, "MIRAK")
+  tab = open_after("Korima", ["MIRAK"])
   save = tab.stored(:local, "shift")
-  open_report(tab)
+  tab.click(report_button)
   tab.type(css(".report input"), each("42", ""))
   expect message(tab) == ""
   tab.click(button)
@@ -32,7 +29,7 @@ test "a link has nothing of the address that the page was opened at but its path
     ("/index.html?shift=7x&from=chat", "/index.html?shift=1"),
   )
   tab = open_tab(address)
-  open_report(tab)
+  tab.click(report_button)
   tab.click(button)
   expect tab.copied() == origin + ending
 }
@@ -45,7 +42,7 @@ test "the link is the same all through a shift, and a friend meets the same trav
     go_to(sender, flight.origin)
     for name in travelers_of(293, flight) { hold_up(sender, name) }
     sender.set_clipboard("")
-    open_report(sender)
+    sender.click(report_button)
     sender.click(button)
     expect sender.copied() == "{origin}/?shift=293"
     sender.click("Close")
@@ -63,7 +60,7 @@ test "the link is the same all through a shift, and a friend meets the same trav
 
 test "the report doesn't go on saying that a link was copied once it's about another shift" {
   (first, second) = (open_tab("/"), open_tab("/"))
-  open_report(first)
+  first.click(report_button)
   first.click(button)
   expect message(first) == "Link copied."
   ask_to_start(second, 2)
