@@ -1,8 +1,6 @@
 // Opening a link to a shift.
 import test_tabs { BrowserTab, css, open_blank_tab, open_tab }
-import ./helpers {
-  ask_to_start, go_to, hold_up, logged, open_after, open_save, report_button, save_of, stakes,
-}
+import ./helpers { ask_to_start, go_to, hold_up, logged, open_after, open_save, report_button, save_of, stakes }
 
 with test_tabs
 

@@ -42,6 +42,22 @@ test "on any screen, each dialog opens with its title and the focus in sight" {
   }
 }
 
+test "every flight fits a phone, in play and at its end" {
+  set_time_limit(120s)
+  tab = open_tab("/")
+  tab.resize(360, 740)
+  for origin in ["Korima", "Tomeka", "Heviron", "Vasiro"] {
+    go_to(tab, origin)
+    hold_up(tab, "WWWWWWWWWW")
+    tab.type("Your sign", "MMMMMMMMMM")
+    expect not tab.overflows_horizontally(css("html"))
+    expect not tab.overflows_horizontally(css(".sign-log"))
+  }
+
+  for name in ["VIRIV", "ALOS", "RAVOS"] { hold_up(tab, name) }
+  expect tab.is_visible("What they were counting") and not tab.overflows_horizontally(css("html"))
+}
+
 test "on a narrow phone, the report shows all three of a flight's stars" {
   tab = open_after("Korima", ["MIRAK"], screen: Screen { width: 320, height: 640 })
   tab.click("Shift 1 · ★ 3")

@@ -1,8 +1,18 @@
 // Two tabs share one save, and either may be behind the other.
 import test_tabs { BrowserTab, css, open_tab }
-import ./helpers { ask_to_start, hold_up, open_after, report_button, save_of, stakes }
+import ./helpers { ask_to_start, hold_up, logged, open_after, report_button, save_of, stakes }
 
 with test_tabs
+
+test "two tabs play the same round" {
+  (first, second) = (open_tab("/"), open_tab("/"))
+  second.type("Your sign", "KIM")
+  hold_up(first, "KIM")
+  second.click("Hold it up")
+  hold_up(second, "MIRIK")
+  expect logged(first) == ["2", "MIRIK", "1", "1", "KIM", "4"]
+  expect logged(second) == logged(first)
+}
 
 const second_shift = save_of(2, "dawn", ["AAA"])
 

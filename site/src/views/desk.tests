@@ -69,6 +69,52 @@ test "after a blank, no tile that can be pressed would tell nothing" {
   expect tab.count(css(".notes:last-of-type .tile:disabled")) == 7
 }
 
+test "the keys letter a sign, up to ten letters, and rub it out" {
+  tab = open_tab("/")
+  for key in ["K", "I", "M", "O", "Rub out a letter"] { tab.click(key) }
+  expect tab.value("Your sign") == "KIM"
+  for _ in 0..9 { tab.click("A") }
+  expect tab.value("Your sign") == "KIMAAAAAAA"
+}
+
+test "pressing Enter twice doesn't hold up a blank sign" {
+  tab = open_tab("/")
+  tab.type("Your sign", "KIM")
+  tab.press("enter")
+  tab.press("enter")
+  expect logged(tab) == ["1", "KIM", "4"]
+  expect tab.is_visible("Letter a sign first, or choose Blank.")
+}
+
+test "a repeat or a sign with a digit is refused, and costs nothing" {
+  tab = open_after("Korima", ["KIM", "kim"])
+  expect tab.is_visible("You've already held that one up.")
+  hold_up(tab, "R2D2")
+  expect tab.is_visible("A sign takes up to 10 letters, from A to Z.")
+  expect logged(tab) == ["1", "KIM", "4"] and tab.value("Your sign") == "R2D2"
+}
+
+test "typing goes on the sign wherever the focus is, but not from a dialog" {
+  tab = open_tab("/")
+  tab.click("How to play")
+  tab.press("a")
+  tab.click("Got it")
+  tab.press("control+r")
+  for key in ["k", "i", "m"] { tab.press(key) }
+  tab.press("enter")
+  expect logged(tab) == ["1", "KIM", "4"]
+}
+
+test "Backspace doesn't start a blank sign, or rub out a letter from a dialog" {
+  tab = open_tab("/")
+  tab.press("backspace")
+  expect tab.is_visible("Hold it up") and not tab.is_focused("Your sign")
+  tab.click("MIRIK")
+  tab.click("How to play")
+  tab.press("backspace")
+  expect tab.value(css("#sign")) == "MIRIK"
+}
+
 test "Enter after the page's own keys holds up the sign as it stands" {
   tab = open_after("Korima", [])
   for key in ["M", "I", "R", "A", "K", "O", "Rub out a letter"] { tab.click(key) }
