@@ -1,13 +1,20 @@
-"""Serves a built site on the loopback address, and runs JavaScript on it in Chromium."""
+"""What the scripts share: this builds the page, serves it on the loopback address, and runs JavaScript
+on it in Chromium."""
 import contextlib
 import functools
 import http.server
 import json
 import os
+import pathlib
 import shutil
+import signal
 import subprocess
+import sys
 import tempfile
 import threading
+
+HELPERS = pathlib.Path(__file__).with_name("helpers.js").read_text()
+MOST_SECONDS = 600
 
 
 class QuietHandler(http.server.SimpleHTTPRequestHandler):
@@ -48,20 +55,37 @@ class Tab:
         assert "result" in reply, reply
         return reply["result"]
 
-    def load(self):
-        self.call("Page.navigate", url=self.address)
+    def load(self, query=""):
+        self.call("Page.navigate", url=self.address + query)
         self.receive(lambda message: message.get("method") == "Page.loadEventFired")
+        self.run("() => until(() => one('.tally'))")
+
+    def resize(self, width, height):
+        self.call("Emulation.setDeviceMetricsOverride", width=width, height=height, deviceScaleFactor=1, mobile=False)
 
     def run(self, function, *arguments):
-        """Calls a JavaScript function on the page, and waits for its result."""
-        code = f"({function})(...{json.dumps(arguments)})"
+        """Calls a JavaScript function on the page, and waits for its result. It may use helpers.js."""
+        code = f"{{ {HELPERS}; ({function})(...{json.dumps(arguments)}) }}"
         reply = self.call("Runtime.evaluate", expression=code, awaitPromise=True, returnByValue=True)
         assert "exceptionDetails" not in reply, reply["exceptionDetails"]
         return reply["result"].get("value")
 
-    def open_save(self, shift):
-        self.run("shift => localStorage.setItem('shift', shift)", json.dumps(shift))
+    def open_save(self, number, flight="dawn", signs=()):
+        """Opens a shift in which only these signs have been held up, on the flight with this name."""
+        log = [{"flight": flight, "move": {"hold_up": sign}} for sign in signs]
+        self.run("save => localStorage.setItem('shift', save)", json.dumps({"number": number, "log": log}))
         self.load()
+
+
+@contextlib.contextmanager
+def open_page(project=".", build_flags=()):
+    """Builds the project's page, and gives a tab that shows it. A script that then hangs is ended."""
+    signal.signal(signal.SIGALRM, lambda *_: sys.exit("This has hung."))
+    signal.alarm(MOST_SECONDS)
+    with tempfile.TemporaryDirectory() as scratch:
+        subprocess.run(["stet", "build", *build_flags, "-o", f"{scratch}/built"], cwd=project, check=True)
+        with open_site(f"{scratch}/built") as tab:
+            yield tab
 
 
 @contextlib.contextmanager

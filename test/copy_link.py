@@ -1,22 +1,15 @@
 #!/usr/bin/env python3
 """A page test's browser always copies, and can't say what's selected. So this presses the report's
 button on a screen 320 pixels wide, in a Chromium that copies, that refuses and that has no clipboard."""
-import signal
-import subprocess
 import sys
-import tempfile
 
 sys.dont_write_bytecode = True
-from chromium import open_site
+from chromium import open_page
 
+QUERY = "?shift=999999"
 REFUSAL = "This browser couldn't copy the link. You can copy it by hand:"
 
-HELPERS = """
-  const one = selector => document.querySelector(selector)
-  const until = async is_done => { while (!is_done()) await new Promise(requestAnimationFrame) }
-"""
-
-FOCUS_BUTTON = "async () => {" + HELPERS + """
+FOCUS_BUTTON = """async () => {
   await until(() => one(".masthead")?.textContent.includes("Shift 999999"))
   one(".masthead button:last-child").click()
   await until(() => one(".share"))
@@ -24,10 +17,10 @@ FOCUS_BUTTON = "async () => {" + HELPERS + """
 }"""
 
 # Returns what a screen reader is told, and the parts that scroll sideways or are out of sight.
-READ_MESSAGE = "async () => {" + HELPERS + """
+READ_MESSAGE = """async () => {
   const status = one(".share [role=status]")
   await until(() => status.textContent)
-  await new Promise(resolve => setTimeout(resolve, 1000))
+  await sleep(1000)
   const faults = ["html", "dialog", ".share", ".share p:last-child"]
     .filter(part => one(part).scrollWidth > one(part).clientWidth)
   const [words, frame] = [status, one("dialog")].map(part => part.getBoundingClientRect())
@@ -36,7 +29,7 @@ READ_MESSAGE = "async () => {" + HELPERS + """
 }"""
 
 MIDDLE_OF_LINK = """() => {
-  const box = document.querySelector(".share .address").getBoundingClientRect()
+  const box = one(".share .address").getBoundingClientRect()
   return { x: box.x + box.width / 2, y: box.y + box.height / 2 }
 }"""
 
@@ -47,9 +40,8 @@ def expect(found, wanted):
     assert found == wanted, f"found {found!r}, and not {wanted!r}"
 
 
-def load(tab, address):
-    tab.address = address
-    tab.load()
+def open_link(tab):
+    tab.load(QUERY)
     tab.run("() => { window.clipboard = navigator.clipboard }")
 
 
@@ -81,25 +73,21 @@ def expect_link_by_hand(tab, link):
     expect(tab.run(TAKE_SELECTION), link)
 
 
-signal.signal(signal.SIGALRM, lambda *_: sys.exit("This has hung."))
-signal.alarm(600)
-with tempfile.TemporaryDirectory() as scratch:
-    subprocess.run(["stet", "build", "-o", f"{scratch}/built"], check=True)
-    with open_site(f"{scratch}/built") as tab:
-        link = f"{tab.address}?shift=999999"
-        tab.call("Emulation.setFocusEmulationEnabled", enabled=True)
-        tab.call("Emulation.setDeviceMetricsOverride", width=320, height=480, deviceScaleFactor=1, mobile=False)
+with open_page() as tab:
+    link = tab.address + QUERY
+    tab.call("Emulation.setFocusEmulationEnabled", enabled=True)
+    tab.resize(320, 480)
 
-        load(tab, link)
-        expect_link_copied(tab, link)
+    open_link(tab)
+    expect_link_copied(tab, link)
 
-        tab.call("Browser.grantPermissions", permissions=[])  # This denies all the others.
-        load(tab, link)
-        expect_link_by_hand(tab, link)
+    tab.call("Browser.grantPermissions", permissions=[])  # This denies all the others.
+    open_link(tab)
+    expect_link_by_hand(tab, link)
 
-        # Over plain HTTP, a page has only the older command for copying, which may refuse too.
-        load(tab, link)
-        tab.run("() => delete Navigator.prototype.clipboard")
-        expect_link_copied(tab, link)
-        tab.run("() => { document.execCommand = () => false }")
-        expect_link_by_hand(tab, link)
+    # Over plain HTTP, a page has only the older command for copying, which may refuse too.
+    open_link(tab)
+    tab.run("() => delete Navigator.prototype.clipboard")
+    expect_link_copied(tab, link)
+    tab.run("() => { document.execCommand = () => false }")
+    expect_link_by_hand(tab, link)

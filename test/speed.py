@@ -2,13 +2,10 @@
 """Every step has to stay instant on a long flight, to its end and after. Machines differ, so this
 compares each with the same step after one sign, and takes the quickest of several tries."""
 import itertools
-import signal
-import subprocess
 import sys
-import tempfile
 
 sys.dont_write_bytecode = True
-from chromium import open_site
+from chromium import open_page
 
 MOST_TIMES_SLOWER = 3
 
@@ -25,26 +22,11 @@ PARTING_SIGN = "AWWWWWWWWI"
 # These set all three apart.
 PARTING_SIGNS = ["", "RWWWWWWWWW"]
 
-HELPERS = """
-  const one = selector => document.querySelector(selector)
-  const laidOut = () => scheduler.postTask(() => document.body.offsetHeight)
-  const timed = async step => {
-    await new Promise(resolve => setTimeout(resolve, 50))
-    const start = performance.now()
-    step()
-    await laidOut()
-    return performance.now() - start
-  }
-
-  while (!one(".tally")) await new Promise(requestAnimationFrame)
-"""
-
 # Returns the fewest milliseconds that it took to type one of these signs, and to hold one up.
-PLAY = "async signs => {" + HELPERS + """
+PLAY = """async signs => {
   const typing = [], holding = []
   for (const sign of signs) {
-    one("#sign").value = sign
-    typing.push(await timed(() => one("#sign").dispatchEvent(new InputEvent("input", { bubbles: true }))))
+    typing.push(await timed(() => letter(sign)))
     if (!one(".forecast").textContent) throw "The time leaves out the worst case."
     holding.push(await timed(() => one("#hold-up").click()))
     if (!one(".scene").textContent.includes(`You held up ${sign}`)) throw "The time leaves out the answers."
@@ -63,28 +45,26 @@ TIME_LOADING = """window.firstDrawn = new Promise(resolve => new MutationObserve
 }).observe(document, { childList: true, subtree: true }))"""
 
 # Each of these returns the milliseconds for each of its steps. This one follows a reload.
-COME_BACK = "async origin => {" + HELPERS + """
+COME_BACK = """async origin => {
   const times = { "a reload": await window.firstDrawn }
-  const flight = name => [...document.querySelectorAll(".origin")].find(it => it.textContent == name)
-  times["leaving"] = await timed(() => flight("Korima").click())
-  times["coming back"] = await timed(() => flight(origin).click())
+  times["leaving"] = await timed(() => find(".origin", "Korima").click())
+  times["coming back"] = await timed(() => find(".origin", origin).click())
   times["the report"] = await timed(() => one(".masthead button:last-child").click())
   await timed(() => one(".report footer button").click())
   return times
 }"""
 
-FINISH = "async names => {" + HELPERS + """
+FINISH = """async names => {
   const times = { "a hint": await timed(() => one("#hint").click()) }
   await timed(() => one("dialog footer button").click())
   for (const name of names) {
-    one("#sign").value = name
-    await timed(() => one("#sign").dispatchEvent(new InputEvent("input", { bubbles: true })))
+    await timed(() => letter(name))
     times[`holding up ${name}`] = await timed(() => one("#hold-up").click())
   }
 
   if (!one(".line-ups figcaption small")) throw "The time leaves out the line-ups."
   let slowest = 0
-  for (const button of [...document.querySelectorAll(".line-ups button")].reverse()) {
+  for (const button of all(".line-ups button").reverse()) {
     slowest = Math.max(slowest, await timed(() => button.click()))
   }
 
@@ -95,13 +75,8 @@ FINISH = "async names => {" + HELPERS + """
 FLIGHTS = [("midnight", "Vasiro", "VIRIV ALOS RAVOS"), ("dusk", "Heviron", "VONELO LONIVI LEROLE")]
 
 
-def open_after(tab, signs, flight="midnight"):
-    log = [{"flight": flight, "move": {"hold_up": sign}} for sign in signs]
-    tab.open_save({"number": 1, "log": log})
-
-
 def time_to_the_end(tab, count, flight, origin, names):
-    open_after(tab, (NONSENSE + MORE_NONSENSE)[:count] + PARTING_SIGNS, flight)
+    tab.open_save(1, flight, (NONSENSE + MORE_NONSENSE)[:count] + PARTING_SIGNS)
     times = tab.run(COME_BACK, origin) | tab.run(FINISH, names.split())
     tab.load()
     return times | {f"{step} once it's over": time for step, time in tab.run(COME_BACK, origin).items()}
@@ -126,25 +101,21 @@ def most_added(tab, flight, limit):
 
 
 def time_after(tab, signs):
-    open_after(tab, signs)
+    tab.open_save(1, "midnight", signs)
     *times, tally = tab.run(PLAY, NONSENSE[-15:])
     assert tally == f"{len(signs) + 15} signs", tally
     return times
 
 
-signal.signal(signal.SIGALRM, lambda *_: sys.exit("This has hung."))
-signal.alarm(600)
-with tempfile.TemporaryDirectory() as scratch:
-    subprocess.run(["stet", "build", "-o", f"{scratch}/built"], check=True)
-    with open_site(f"{scratch}/built") as tab:
-        early = time_after(tab, [PARTING_SIGN])
-        late = time_after(tab, NONSENSE[:99] + [PARTING_SIGN])
+with open_page() as tab:
+    early = time_after(tab, [PARTING_SIGN])
+    late = time_after(tab, NONSENSE[:99] + [PARTING_SIGN])
 
-        # Without a GPU, the hall's animations would keep the machine busy and make the times erratic.
-        tab.call("Emulation.setEmulatedMedia", features=[{"name": "prefers-reduced-motion", "value": "reduce"}])
-        tab.call("Page.addScriptToEvaluateOnNewDocument", source=TIME_LOADING)
-        limit = MOST_ADDED_MS * max(early[1] / SIGN_MS, 1)
-        added = [most_added(tab, flight, limit) for flight in FLIGHTS]
+    # Without a GPU, the hall's animations would keep the machine busy and make the times erratic.
+    tab.call("Emulation.setEmulatedMedia", features=[{"name": "prefers-reduced-motion", "value": "reduce"}])
+    tab.call("Page.addScriptToEvaluateOnNewDocument", source=TIME_LOADING)
+    limit = MOST_ADDED_MS * max(early[1] / SIGN_MS, 1)
+    added = [most_added(tab, flight, limit) for flight in FLIGHTS]
 
 for step, at_first, at_last in zip(["Typing", "Holding up a sign"], early, late):
     print(f"{step} takes {at_first:.0f} ms after one sign, and {at_last:.0f} ms after 100.")

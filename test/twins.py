@@ -8,13 +8,11 @@ import itertools
 import os
 import pathlib
 import shutil
-import signal
-import subprocess
 import sys
 import tempfile
 
 sys.dont_write_bytecode = True
-from chromium import open_site
+from chromium import open_page
 
 # Each open flight, how many travelers it has, and a listed name to hold up.
 FLIGHTS = [("Korima", 1, "KIM"), ("Selvadi", 1, "RESAD"), ("Zuremal", 3, "LUJ"), ("Heviron", 3, "LONIVI")]
@@ -28,35 +26,20 @@ internal fn Passengers.new(shift: Int, flight: Flight) -> Passengers {
 }
 """
 
-HELPERS = """
-  const all = selector => [...document.querySelectorAll(selector)]
-  const drawn = () => scheduler.postTask(() => {}, { priority: "user-blocking" })
-  const find = (selector, text) => all(selector).find(it => it.textContent.trim() == text)
-  const press = async (selector, text) => { find(selector, text).click(); await drawn() }
-"""
-
-GO_TO = "async origin => {" + HELPERS + """
-  while (!find(".origin", origin)) await new Promise(requestAnimationFrame)
+GO_TO = """async origin => {
   await press(".origin", origin)
   return all(".sheet .name").map(name => name.textContent)
 }"""
 
 # A move of null takes a hint.
-PLAY = "async sign => {" + HELPERS + """
-  if (sign === null) {
-    await press("#hint", "Hint (costs a star)")
-    return press("dialog button", "Close")
-  }
-
-  all("#sign")[0].value = sign
-  all("#sign")[0].dispatchEvent(new InputEvent("input", { bubbles: true }))
-  await drawn()
-  all("#hold-up")[0].click()
-  await drawn()
+PLAY = """async sign => {
+  if (sign !== null) return holdUp(sign)
+  await press("#hint", "Hint (costs a star)")
+  await press("dialog button", "Close")
 }"""
 
 # The page as it stands, then as each of these names is pointed at and lettered, then with a blank.
-LOOK = "async names => {" + HELPERS + """
+LOOK = """async names => {
   const seen = {}
   const look = when => {
     const focus = all("*").indexOf(document.activeElement)
@@ -84,18 +67,16 @@ LOOK = "async names => {" + HELPERS + """
   return seen
 }"""
 
-TEXTS = "selector => [...document.querySelectorAll(selector)].map(it => it.textContent)"
+TEXTS = "selector => all(selector).map(it => it.textContent)"
 
 
-def build_copy(folder):
+def write_copy(folder):
     shutil.copy("package.stet", folder)
     left_out = shutil.ignore_patterns("tmp", "dist", "node_modules", "*.tests")
     shutil.copytree("site", folder / "site", ignore=left_out)
     generator = folder / "site/src/rules/passengers.stet"
     before, after = generator.read_text().split("fn Passengers.new(")
     generator.write_text(before + "fn Passengers.invented(" + after + PICKED_PASSENGERS)
-    subprocess.run(["stet", "build", "--dev", "-o", "built"], cwd=folder, check=True)
-    return folder / "built"
 
 
 def distance(sign, name):
@@ -137,7 +118,7 @@ def expect_same(one, other, story):
 
 
 def compare_twins(tab, origin, travelers, guess):
-    tab.open_save({"number": 1, "log": []})
+    tab.open_save(1)
     names = sorted(tab.run(GO_TO, origin))
     moves = ["WWWWWWWWWW", None, "", guess]
     parties = choose_parties(names, travelers, moves)
@@ -145,7 +126,7 @@ def compare_twins(tab, origin, travelers, guess):
     first_seen = {}
     for party in parties:
         number = sum((names.index(name) + 1) * 100**at for at, name in enumerate(party))
-        tab.open_save({"number": number, "log": []})
+        tab.open_save(number)
         tab.run(GO_TO, origin)
         for turn in range(len(moves) + 1):
             if turn > 0:
@@ -163,8 +144,8 @@ def compare_twins(tab, origin, travelers, guess):
         assert tab.run(TEXTS, ".bubble .headline") == list(party)
 
 
-signal.signal(signal.SIGALRM, lambda *_: sys.exit("This has hung."))
-signal.alarm(600)
-with tempfile.TemporaryDirectory() as scratch, open_site(build_copy(pathlib.Path(scratch))) as tab:
-    for flight in FLIGHTS:
-        compare_twins(tab, *flight)
+with tempfile.TemporaryDirectory() as project:
+    write_copy(pathlib.Path(project))
+    with open_page(project, build_flags=["--dev"]) as tab:
+        for flight in FLIGHTS:
+            compare_twins(tab, *flight)
