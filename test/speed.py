@@ -1,26 +1,25 @@
 #!/usr/bin/env python3
-"""Every step has to stay instant on a long flight, to its end and after. Machines differ, so this
-compares each with the same step after one sign, and takes the quickest of several tries."""
+"""A long flight has to stay instant. This makes two checks of that, and since machines differ, each
+compares the page with itself on a short flight, and takes the quickest of several tries.
+
+- check_signs: typing and holding up a sign take at most three times as long after 100 signs as after one.
+- check_steps: each 100 signs add at most a fifth of a second to any step, up to the ending and after it.
+
+They share a script so that neither is timed while the other runs, and because the first says how slow
+the machine is."""
 import itertools
 import sys
 
 sys.dont_write_bytecode = True
 from chromium import open_page
 
-MOST_TIMES_SLOWER = 3
-
-# Each 100 signs may add this much to any step, on a machine where a sign takes SIGN_MS or less.
-MOST_ADDED_MS, SIGN_MS = 200, 20
-
 # These are the slowest signs, since they're as long as can be and rule out no spelling.
-NONSENSE = ["WWWWWWW" + "".join(end) for end in itertools.product("BCDEF", repeat=3)]
-MORE_NONSENSE = [start + sign[1:] for start in "XY" for sign in NONSENSE]
+NONSENSE = [start + "WWWWWW" + "".join(end) for start in "WXY" for end in itertools.product("BCDEF", repeat=3)]
 
-# This sets one traveler apart, so that the three can't share all of their notes.
-PARTING_SIGN = "AWWWWWWWWI"
 
-# These set all three apart.
-PARTING_SIGNS = ["", "RWWWWWWWWW"]
+# Typing and holding up a sign.
+
+MOST_TIMES_SLOWER = 3
 
 # Returns the fewest milliseconds that it took to type one of these signs, and to hold one up.
 PLAY = """async signs => {
@@ -34,6 +33,33 @@ PLAY = """async signs => {
 
   return [Math.min(...typing), Math.min(...holding), one(".tally b").textContent]
 }"""
+
+
+def time_signs(tab, count):
+    # The last sign sets one traveler apart, so that the three can't share all of their notes.
+    tab.open_save(1, "midnight", NONSENSE[: count - 1] + ["AWWWWWWWWI"])
+    *times, tally = tab.run(PLAY, NONSENSE[-15:])
+    assert tally == f"{count + 15} signs", tally
+    return times
+
+
+def check_signs(tab):
+    """Returns the milliseconds that it takes to hold up a sign on a short flight."""
+    early, late = time_signs(tab, 1), time_signs(tab, 100)
+    for step, at_first, at_last in zip(["Typing", "Holding up a sign"], early, late):
+        print(f"{step} takes {at_first:.0f} ms after one sign, and {at_last:.0f} ms after 100.")
+        if at_last > at_first * MOST_TIMES_SLOWER:
+            sys.exit("That's too slow.")
+    return early[1]
+
+
+# Every step, up to the ending and after it.
+
+# Each 100 signs may add this much to any step, on a machine where a sign takes SIGN_MS or less.
+MOST_ADDED_MS, SIGN_MS = 200, 20
+
+# The longest sealed list and the longest open one.
+FLIGHTS = [("midnight", "Vasiro", "VIRIV ALOS RAVOS"), ("dusk", "Heviron", "VONELO LONIVI LEROLE")]
 
 # This runs as each page loads, and times it from its script's start until the flight is laid out.
 TIME_LOADING = """window.firstDrawn = new Promise(resolve => new MutationObserver((_, observer) => {
@@ -71,12 +97,10 @@ FINISH = """async names => {
   return { ...times, "any button among the line-ups": slowest }
 }"""
 
-# The longest sealed list and the longest open one.
-FLIGHTS = [("midnight", "Vasiro", "VIRIV ALOS RAVOS"), ("dusk", "Heviron", "VONELO LONIVI LEROLE")]
 
-
-def time_to_the_end(tab, count, flight, origin, names):
-    tab.open_save(1, flight, (NONSENSE + MORE_NONSENSE)[:count] + PARTING_SIGNS)
+def time_steps(tab, count, flight, origin, names):
+    # The last two signs set all three travelers apart.
+    tab.open_save(1, flight, NONSENSE[:count] + ["", "RWWWWWWWWW"])
     times = tab.run(COME_BACK, origin) | tab.run(FINISH, names.split())
     tab.load()
     return times | {f"{step} once it's over": time for step, time in tab.run(COME_BACK, origin).items()}
@@ -88,7 +112,7 @@ def most_added(tab, flight, limit):
     quickest = {}
     for tries in range(1, 9):
         for count in [0, 100, 300]:
-            for step, time in time_to_the_end(tab, count, *flight).items():
+            for step, time in time_steps(tab, count, *flight).items():
                 quickest[step, count] = min(time, quickest.get((step, count), time))
         worst = max(
             ((time - quickest[step, 0]) * 100 / count, f"{step}, after {count} on {flight[1]}")
@@ -100,29 +124,18 @@ def most_added(tab, flight, limit):
     return worst
 
 
-def time_after(tab, signs):
-    tab.open_save(1, "midnight", signs)
-    *times, tally = tab.run(PLAY, NONSENSE[-15:])
-    assert tally == f"{len(signs) + 15} signs", tally
-    return times
-
-
-with open_page() as tab:
-    early = time_after(tab, [PARTING_SIGN])
-    late = time_after(tab, NONSENSE[:99] + [PARTING_SIGN])
-
+def check_steps(tab, sign_ms):
     # Without a GPU, the hall's animations would keep the machine busy and make the times erratic.
     tab.call("Emulation.setEmulatedMedia", features=[{"name": "prefers-reduced-motion", "value": "reduce"}])
     tab.call("Page.addScriptToEvaluateOnNewDocument", source=TIME_LOADING)
-    limit = MOST_ADDED_MS * max(early[1] / SIGN_MS, 1)
-    added = [most_added(tab, flight, limit) for flight in FLIGHTS]
+    limit = MOST_ADDED_MS * max(sign_ms / SIGN_MS, 1)
+    for flight in FLIGHTS:
+        time, step = most_added(tab, flight, limit)
+        print(f"Each 100 signs add at most {time:.0f} ms to a step. That's {step}.")
+        if time > limit:
+            sys.exit("That's too slow.")
 
-for step, at_first, at_last in zip(["Typing", "Holding up a sign"], early, late):
-    print(f"{step} takes {at_first:.0f} ms after one sign, and {at_last:.0f} ms after 100.")
-    if at_last > at_first * MOST_TIMES_SLOWER:
-        sys.exit("That's too slow.")
 
-for time, step in added:
-    print(f"Each 100 signs add at most {time:.0f} ms to a step. That's {step}.")
-    if time > limit:
-        sys.exit("That's too slow.")
+with open_page() as tab:
+    sign_ms = check_signs(tab)
+    check_steps(tab, sign_ms)
