@@ -1,6 +1,8 @@
 // Opening a link to a shift.
 import test_tabs { BrowserTab, css, open_blank_tab, open_tab }
-import ./helpers { ask_to_start, go_to, hold_up, logged, open_after, open_save, report_button, save_of, stakes }
+import ./helpers {
+  ask_to_start, go_to, hold_up, logged, open_after, open_save, report_button, save_of, stakes,
+}
 
 with test_tabs
 
@@ -126,6 +128,15 @@ test "a link asks before it clears a shift in progress, and keeping that changes
   expect standing(tab) == "Shift 1 · ★ 0 Heviron 1 sign" and tab.count(css("dialog")) == 0
   tab.reload()
   expect tab.stored(:local, "shift") == save and tab.count(css("dialog")) == 0
+}
+
+test "a reload while a link's question is open drops the link" {
+  tab = open_after("Korima", ["KIM"])
+  tab.visit("/?shift=7")
+  expect tab.is_visible("Clear shift 1?")
+  tab.reload()
+  expect standing(tab) == "Shift 1 · ★ 0 Korima 1 sign" and tab.count(css("dialog")) == 0
+  expect logged(tab) == ["1", "KIM", "4"]
 }
 
 test "a yes starts the link's shift, on Korima" {

@@ -1,7 +1,7 @@
 // A tap can move the page, and leave Hint under the finger. These need layout, so they run in
 // Chromium.
 import test_tabs { BrowserTab, css, wait }
-import ./helpers { line, open_after, touch_phone }
+import ./helpers { hold_up, line, open_after, touch_phone }
 
 with test_tabs
 
@@ -59,6 +59,22 @@ test "a second tap where a tile was doesn't take a hint, and a tap three seconds
   wait(3s)
   press(tab, :finger, spot)
   expect tab.is_visible("Letter it")
+}
+
+test "that second tap is ignored even if the star is already spent" {
+  tab = open_after("Vasiro", [], screen: touch_phone)
+  for target in [css("#hint"), "Close"] { tab.click(target) }
+  hold_up(tab, "SAL")
+  save = tab.stored(:local, "shift")
+  tile = css(".notes:last-of-type .tile[aria-label^=V]")
+  scroll_to_middle(tab, tile)
+  spot = middle_of(tab, tile)
+  press(tab, :finger, spot)
+  wait(800ms)
+  expect is_on_hint(tab, spot) and line(tab, "#hint") == "Hint"
+  press(tab, :finger, spot)
+  expect tab.count(css("dialog")) == 0 and tab.stored(:local, "shift") == save
+  expect tab.value("Your sign") == "VVVVVV"
 }
 
 // Closes any dialog, and scrolls until Hint is under this spot.

@@ -44,6 +44,12 @@ test "a repeat has no worst case on an open list either" {
   expect forecast_for(tab, "KIM") == "" and not tab.has_text(css("body"), "At worst")
 }
 
+test "a repeat has no worst case on a sealed flight, but still gets its verdict" {
+  tab = open_after("Tomeka", ["TOKO"])
+  expect forecast_for(tab, "TOKO") == "" and tab.is_visible("You've already held that one up.")
+  expect line(tab, ".verdict") == "TOKO would have said 0 to TOKO, not 1."
+}
+
 test "the last spelling rules nothing out, but is worth holding up" {
   tab = open_after("Tomeka", ["TOKO", "NOKO"])
   expect forecast_for(tab, "MOKO") == "At worst, it leaves 1 spelling."
@@ -84,6 +90,18 @@ test "pressing Enter twice doesn't hold up a blank sign" {
   tab.press("enter")
   expect logged(tab) == ["1", "KIM", "4"]
   expect tab.is_visible("Letter a sign first, or choose Blank.")
+}
+
+test "an emptied field is a blank sign, and a sign that isn't held up doesn't outlast a reload" {
+  tab = open_tab("/")
+  tab.type("Your sign", "K")
+  tab.press("backspace")
+  expect line(tab, "#hold-up") == "Hold it up blank"
+  tab.press("enter")
+  expect logged(tab) == ["1", "blank", "5"]
+  tab.type("Your sign", "KIM")
+  tab.reload()
+  expect tab.value("Your sign") == "" and line(tab, ".tally b") == "1 sign"
 }
 
 test "a repeat or a sign with a digit is refused, and costs nothing" {

@@ -124,6 +124,16 @@ test "thirty signs are all lined up at once, and thirty-one aren't" {
   expect tab.count(css(".alignment")) == shown and tab.count(css(".line-ups nav")) == pagers
 }
 
+test "coming back to a long flight starts at the first page of its line-ups" {
+  set_time_limit(120s)
+  tab = open_after("Korima", nonsense(40).map(sign => sign[..]) + ["MIRAK"])
+  tab.click("Page 5")
+  expect line(tab, ".line-ups h3 > *") == "Sign 41 MIRAK"
+  for origin in ["Selvadi", "Korima"] { go_to(tab, origin) }
+  expect tab.has_text(css(".line-ups header"), "This is page 1 of 5.")
+  expect tab.texts(css(".line-ups h3 small")) == List.filled_by(10, at => "Sign {at + 1}")
+}
+
 test "if another tab puts a shorter flight in a long one's place, its line-ups are shown" {
   tab = open_save(save_of(1, "dawn", nonsense(40) + ["MIRAK"]))
   tab.click("Page 5")

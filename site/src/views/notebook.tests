@@ -1,7 +1,7 @@
 // In shift 1, the traveler from Tomeka is MOKO, and those from Vasiro are VIRIV, ALOS and RAVOS.
 import test_tabs { css, open_tab }
 import ../helpers { ask_to_start, go_to, hold_up, line, open_after, open_save, open_shift }
-import ../rules/shift { Shift }
+import ../rules/shift { Shift, ShiftNumber }
 
 with test_tabs
 
@@ -48,6 +48,19 @@ test "a count that follows from other answers can't be pressed, and unlisted spe
   for sign in ["KKKKK", "MMMMM"] { hold_up(tab, sign) }
   expect line(tab, ".spelling") == "KOMO MOKO OKOM OMOK"
   expect not Shift(1).round(:noon).passengers.list.has("OKOM")
+}
+
+// test/sealed_list.py compares all of these three notebooks' HTML.
+test "the notebook shows the same spellings, whichever of them are on the sealed list" {
+  (number, listed) = each((1, "KOMO MOKO OMOK"), (209, "MOKO"), (321, "MOKO OKOM OMOK"))
+  tab = open_shift(number)
+  go_to(tab, "Tomeka")
+  for sign in ["", "OOOOO", "KKKKK", "MMMMM"] { hold_up(tab, sign) }
+  expect tab.texts(css(".sign-log .answer")).reversed() == ["4", "3", "4", "4"]
+  shown = tab.texts(css(".spelling"))
+  expect shown == ["KOMO", "MOKO", "OKOM", "OMOK"]
+  list = Shift(ShiftNumber(number)).round(:noon).passengers.list
+  expect shown.filter(word => list.has(word)).join(" ") == listed
 }
 
 test "eight spellings are shown and nine aren't, with no boxes while their lengths differ" {

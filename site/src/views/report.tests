@@ -1,5 +1,7 @@
 import test_tabs { css, open_tab }
-import ../helpers { Screen, ask_to_start, go_to, hold_up, logged, open_after, stakes }
+import ../helpers {
+  Screen, ask_to_start, go_to, hold_up, logged, open_after, report_button, stakes,
+}
 import ../rules/flights { Flight }
 import ../rules/helpers as rule_helpers { travelers_of }
 
@@ -108,6 +110,14 @@ test "a shift that's untouched or over is replaced with no question" {
 
   ask_to_start(tab, 3)
   expect tab.is_visible("Shift 3 · ★ 0") and tab.count(css("dialog")) == 0
+}
+
+test "the shift after the last one is the first" {
+  tab = open_tab("/?shift=999999")
+  tab.click(report_button)
+  expect tab.value(css(".report input")) == "1"
+  tab.click("Start that shift")
+  expect tab.texts(report_button) == ["Shift 1 · ★ 0"] and tab.count(css("dialog")) == 0
 }
 
 test "keeping a shift leaves the save, the flight, the draft and the report as they were" {
