@@ -1,6 +1,7 @@
 import icons { Icon }
 import widgets/tabs
-import ./game
+import ./state/game
+import ./state/save
 import ./views/board { Board }
 import ./views/gate { Gate }
 import ./views/help { Help }
@@ -16,11 +17,11 @@ view Page() {
       <h1>"The Name at Arrivals"</h1>
       <button on.click={@is_help_open = true}>"How to play"</button>
       <button on.click={game.show_report(true)}>
-        "Shift {game.shift.number} · ★ {game.shift.total_stars()}"
+        "Shift {save.shift.number} · ★ {save.shift.total_stars()}"
       </button>
     </header>
     <main>
-      if game.is_save_unreadable {
+      if save.is_unreadable {
         <p class="alert warning" role="alert">
           "Your saved shift couldn't be read, so this is a fresh one."
         </p>

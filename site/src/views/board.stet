@@ -1,8 +1,9 @@
 // The arrivals board, which chooses a flight.
 import icons { Icon }
 import widgets/tabs
-import ../game
 import ../rules/flights { Flight }
+import ../state/game
+import ../state/save
 
 pub view Board() {
   <tabs.Tabs
@@ -18,13 +19,13 @@ pub view Board() {
 }
 
 view Arrival(flight: Flight) {
-  live round = game.shift.round(flight)
+  live round = save.shift.round(flight)
 
   <span class="time">{flight.time}</span>
   <span class="origin">{flight.origin}</span>
   <span class="state">
     if @round.is_over() {
-      <Stars count={game.shift.stars_for(flight)}/>
+      <Stars count={save.shift.stars_for(flight)}/>
     } else {
       "{@round.waiting().size} waiting"
       if flight.access == :sealed { <Icon name={icons.lock}/> }

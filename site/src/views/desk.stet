@@ -1,8 +1,8 @@
 // Where the player letters a sign, by typing or with the flight's own letters.
 import browser
 import icons { Icon }
-import ../game
 import ../rules/sign { longest_sign }
+import ../state/game
 import ./radio { Radio }
 
 pub view Desk() {

@@ -1,7 +1,8 @@
 // The end of a flight: its stars, and every sign lined up against every name.
 import extra/data_table/pagination
-import ../game
 import ../rules/stars { Star, stars }
+import ../state/game
+import ../state/save
 import ./alignment { Alignment, Legend, tally }
 import ./cast { look_of }
 import ./people { Portrait }
@@ -24,7 +25,7 @@ pub view Result() {
         </li>
       }
     </ul>
-    if game.shift.next_flight(game.flight) is some(next) {
+    if save.shift.next_flight(game.flight) is some(next) {
       <button class="primary" on.click={game.go_to(next)}>
         "Meet the {next.time} from {next.origin}"
       </button>

@@ -1,6 +1,6 @@
 // The screen for one flight.
-import ../game
 import ../rules/flights { Flight }
+import ../state/game
 import ./desk { Desk }
 import ./ending { LineUps, Result }
 import ./notebook { Notebook }

@@ -1,10 +1,10 @@
 // Takes the place of a sealed list. It holds only what follows from the answers so far.
 import icons { Icon }
-import ../game
 import ../rules/clues { Clue, objection }
 import ../rules/distance { distance }
 import ../rules/notes { Count, Notes }
 import ../rules/orders { Order }
+import ../state/game
 import ./cast { look_of }
 import ./people { Portrait }
 import ./words { sign_in_words }

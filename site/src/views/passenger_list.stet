@@ -1,5 +1,5 @@
 // An open passenger list. While a sign is being lettered, it shows how that would sort the names.
-import ../game
+import ../state/game
 import ./cast { look_of }
 import ./people { Portrait }
 import ./sheet { Label, Place, Sheet }

@@ -1,13 +1,14 @@
 // The question before a shift in progress is cleared.
 import widgets/dialog
-import ../game
 import ../rules/shift { Shift, ShiftNumber }
+import ../state/game
+import ../state/save
 
 pub view Question() {
   next = game.asked else return
 
   // If another tab plays on, the key puts the question afresh, with the focus back on keeping.
-  <Stakes key={game.shift} shift={game.shift} next={next}/>
+  <Stakes key={save.shift} shift={save.shift} next={next}/>
 }
 
 // Stet drops the second half of a double click for half a second. The yes also counts clicks, for a

@@ -3,8 +3,8 @@ import fields
 import icons { Icon }
 import extra/data_table
 import widgets/dialog
-import ../game
 import ../rules/dispatch { Hint }
+import ../state/game
 import ../taps
 import ./words { SignText, sign_in_words }
 

@@ -2,30 +2,31 @@
 import fields
 import extra/data_table
 import widgets/dialog
-import ../game
 import ../rules/flights { Flight }
 import ../rules/shift { ShiftNumber }
 import ../rules/stars { most_stars }
+import ../state/game
+import ../state/save
 import ./board { Stars }
 import ./question { Question }
 import ./share { Share }
 
 pub view Report() {
-  live is_done = game.shift.next_flight(:dawn) is none
+  live is_done = save.shift.next_flight(:dawn) is none
 
   <dialog.Dialog aria-label="Shift report" class="report" on.close={game.show_report(false)}>
     <h2 tabindex="-1" autofocus>
-      "Shift {game.shift.number}" if @is_done { " is over" } else { " so far" }
+      "Shift {save.shift.number}" if @is_done { " is over" } else { " so far" }
     </h2>
     <p>
       if @is_done { "Everyone has a ride, and you" } else { "You" }
-      " have {game.shift.total_stars()} of {most_stars} stars."
+      " have {save.shift.total_stars()} of {most_stars} stars."
     </p>
     <Flights/>
-    <Share key={game.shift.number} number={game.shift.number}/>
+    <Share key={save.shift.number} number={save.shift.number}/>
     // Inside the report, a yes closes both dialogs as one, so the focus goes back to the page.
     <Question/>
-    <NewShift key={game.shift.number}/>
+    <NewShift key={save.shift.number}/>
   </dialog.Dialog>
 }
 
@@ -33,14 +34,14 @@ data Row { origin: Text, met: Text, signs: Int, par: Int, stars: Int }
 Row is fields.Fields
 
 fn row_for(flight: Flight) -> Row {
-  round = game.shift.round(flight)
+  round = save.shift.round(flight)
   names = round.travelers().map(traveler => round.name_of(traveler) else "?")
   Row {
     origin: flight.origin,
     met: names.join(", "),
     signs: round.signs.size,
     par: flight.par,
-    stars: game.shift.stars_for(flight),
+    stars: save.shift.stars_for(flight),
   }
 }
 
@@ -62,7 +63,7 @@ view Flights() {
 }
 
 view NewShift() {
-  var number: ShiftNumber? = ShiftNumber.of(game.shift.number + 1) else 1
+  var number: ShiftNumber? = ShiftNumber.of(save.shift.number + 1) else 1
 
   <form on.submit={if @number is some(chosen) { game.start_shift(chosen) }}>
     <label>

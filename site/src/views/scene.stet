@@ -1,5 +1,5 @@
 // The picture at the top of a flight, and the same news in words below it.
-import ../game
+import ../state/game
 import ./cast { look_of }
 import ./hall { Barrier, Hall }
 import ./people { Driver, Traveler }

@@ -1,7 +1,7 @@
 // Every sign so far and what each traveler said to it, with the newest first.
 import fields
 import extra/data_table
-import ../game
+import ../state/game
 import ./cast { look_of }
 import ./people { Portrait }
 import ./words { SignText }

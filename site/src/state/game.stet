@@ -1,19 +1,15 @@
 // The page's state, and everything that the player can do to it.
 import router
-import storage
-import ./rules/flights { Flight }
-import ./rules/forecast { Forecast }
-import ./rules/link { follow_link, page_of, read_link }
-import ./rules/notes { Notes }
-import ./rules/shift { Move, Shift, ShiftNumber, start_afresh }
-import ./rules/sign { Sign, longest_sign, read_sign }
+import ../rules/flights { Flight }
+import ../rules/forecast { Forecast }
+import ../rules/link { Outcome, page_of, read_link }
+import ../rules/notes { Notes }
+import ../rules/shift { Shift, ShiftNumber }
+import ../rules/sign { Sign, longest_sign, read_sign }
+import ./save
 
-live saved = storage.slot("shift", Shift(1))
-
-pub live shift = @saved.value
-pub live is_save_unreadable = @saved.is_unreadable or @link_replaced_unreadable_save
-pub var flight: Flight = @shift.latest_flight()
-pub live round = @shift.round(@flight)
+pub var flight: Flight = save.shift.latest_flight()
+pub live round = save.shift.round(@flight)
 pub live hint = @round.hint(@flight)
 
 // The notes on each traveler. An open list has none.
@@ -47,7 +43,8 @@ data Request { from: ShiftNumber, to: ShiftNumber }
 var request: Request? = none
 
 // The shift that will start if the player says yes.
-pub live asked: ShiftNumber? = if @request?.from == @shift.number and @shift.is_in_progress() {
+pub live asked: ShiftNumber? = if @request?.from == save.shift.number
+    and save.shift.is_in_progress() {
   @request?.to
 } else {
   none
@@ -80,18 +77,10 @@ pub live forecast: Forecast? = if @complaint is none {
 // A bad link stays in the address until the player moves on, so its notice outlasts a reload.
 pub live is_link_bad = read_link(router.url) == :bad
 
-// A link saves its shift at once, before the player could see that the old save was unreadable.
-var link_replaced_unreadable_save = false
-
 task open_link {
   :to(number) = read_link(router.url) else return
   forget_link()
-  @link_replaced_unreadable_save = @saved.is_unreadable
-  match @saved.change(it => follow_link(edit it, number)) {
-    :started => @flight = :dawn
-    :already_here => {}
-    :needs_a_yes => @request = Request { from: @shift.number, to: number }
-  }
+  start_or_ask(number, save.open_link(number))
 }
 
 // Takes the link out of the address and the history, so that a reload doesn't follow it again.
@@ -107,17 +96,27 @@ pub fn go_to(chosen: Flight) {
 
 pub fn show_report(is_open: Bool) { @is_report_open = is_open }
 
-// Starts the shift, or else asks first. It's the save that's judged and not what this tab shows,
-// since another tab may have played on.
+// `given_up` is the shift that the player has said yes to losing, if they've been asked.
 pub fn start_shift(number: ShiftNumber, take given_up: Shift? = none) {
-  from = @shift.number
-  if not change_shift(it => start_afresh(edit it, number, given_up)) {
-    @request = Request { from, to: number }
-    return
-  }
+  start_or_ask(number, save.start(number, given_up))
+}
 
+fn start_or_ask(number: ShiftNumber, outcome: Outcome?) {
+  match outcome {
+    some(:started) => show_new_shift()
+    some(:needs_a_yes) => @request = Request { from: save.shift.number, to: number }
+    some(:already_here) | none => {}
+  }
+}
+
+fn show_new_shift() {
   @flight = :dawn
   @is_report_open = false
+  move_on()
+}
+
+// Once a sign has been held up or a shift started, what led up to that is over.
+fn move_on() {
   if @is_link_bad { forget_link() }
   put_sign_away()
 }
@@ -151,28 +150,11 @@ pub fn hold_up() {
   @was_too_soon = @draft is none
   sign = @lettered else return
   if @complaint is not none { return }
-  if not play(:hold_up(sign)) { return }
-  if @is_link_bad { forget_link() }
-  put_sign_away()
+  if not save.play(@flight, :hold_up(sign)) { return }
+  move_on()
   if @round.is_over() { Window.focus("result") }
 }
 
 pub fn take_hint() {
-  if not @round.has_hint() { _ = play(:take_hint) }
-}
-
-fn play(move: Move) -> Bool {
-  current = @flight
-  change_shift(it => {
-    it.play(current, move)
-    true
-  })
-}
-
-// Another tab may have started a shift that this one hasn't heard of. The player didn't mean to
-// change that one, so this then only brings the page up to date, and returns false.
-fn change_shift(make_change: pure fn(edit Shift) -> Bool) -> Bool {
-  @link_replaced_unreadable_save = false
-  shown = @shift.number
-  @saved.change(it => it.number == shown and make_change(edit it))
+  if not @round.has_hint() { _ = save.play(@flight, :take_hint) }
 }
