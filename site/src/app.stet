@@ -1,6 +1,7 @@
 import icons { Icon }
 import widgets/tabs
 import ./state/game
+import ./state/lettering
 import ./state/save
 import ./views/board { Board }
 import ./views/gate { Gate }
@@ -41,10 +42,10 @@ view Page() {
 fn type_on_sign(event: KeyEvent) {
   if event.in_text_field or event.ctrl or event.meta or event.alt { return }
   if game.round.is_over() { return }
-  if event.key == "Backspace" and game.draft is not none {
-    game.rub_out()
+  if event.key == "Backspace" and lettering.draft is not none {
+    lettering.rub_out()
   } else if event.key.size == 1 and event.key[0] is 'a'..='z' | 'A'..='Z' {
-    game.add_letter(event.key)
+    lettering.add_letter(event.key)
   } else {
     return
   }

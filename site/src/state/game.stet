@@ -5,7 +5,7 @@ import ../rules/forecast { Forecast }
 import ../rules/link { Outcome, page_of, read_link }
 import ../rules/notes { Notes }
 import ../rules/shift { Shift, ShiftNumber }
-import ../rules/sign { Sign, longest_sign, read_sign }
+import ./lettering
 import ./save
 
 pub var flight: Flight = save.shift.latest_flight()
@@ -30,11 +30,6 @@ task keep_notes {
   @earlier_notes[@flight] = @notebook
 }
 
-// What's being lettered. It's none until the player starts, which isn't the same as a blank sign,
-// so pressing Enter twice doesn't hold one up by accident.
-pub var draft: Text? = none
-pub live lettered: Sign? = read_sign(try @draft)
-
 pub var is_report_open = false
 
 // The player wants to leave one shift for another, and has yet to say yes to losing it.
@@ -57,19 +52,11 @@ task drop_question {
   @request = none
 }
 
-var was_too_soon = false
-
-pub live complaint: Text? = if @draft is none {
-  if @was_too_soon { "Letter a sign first, or choose Blank." } else { none }
-} else if @lettered is some(sign) {
-  if @round.signs.has(sign) { "You've already held that one up." } else { none }
-} else {
-  "A sign takes up to {longest_sign} letters, from A to Z."
-}
+pub live complaint = lettering.complaint(@round.signs)
 
 // A sign that would be refused has only its complaint.
 pub live forecast: Forecast? = if @complaint is none {
-  @round.forecast(try @lettered, @flight, @notebook)
+  @round.forecast(try lettering.sign, @flight, @notebook)
 } else {
   none
 }
@@ -91,7 +78,7 @@ fn forget_link() {
 pub fn go_to(chosen: Flight) {
   if chosen == @flight { return }
   @flight = chosen
-  put_sign_away()
+  lettering.put_away()
 }
 
 pub fn show_report(is_open: Bool) { @is_report_open = is_open }
@@ -118,38 +105,13 @@ fn show_new_shift() {
 // Once a sign has been held up or a shift started, what led up to that is over.
 fn move_on() {
   if @is_link_bad { forget_link() }
-  put_sign_away()
+  lettering.put_away()
 }
 
 pub fn keep_shift() { @request = none }
 
-fn put_sign_away() {
-  @draft = none
-  @was_too_soon = false
-}
-
-pub fn letter(text: Str) { @draft = text }
-
-// Letters a whole sign that the player has picked, so that Enter will hold it up.
-pub fn suggest(sign: Str) {
-  @draft = sign
-  Window.focus("hold-up")
-}
-
-pub fn add_letter(key: Str) {
-  so_far = @draft else ""
-  if so_far.size < longest_sign { @draft = so_far + key }
-}
-
-pub fn rub_out() {
-  letters = (@draft else return).chars.list()
-  @draft = letters[..max(letters.size - 1, 0)].map(char => "{char}").join("")
-}
-
 pub fn hold_up() {
-  @was_too_soon = @draft is none
-  sign = @lettered else return
-  if @complaint is not none { return }
+  sign = lettering.submit(@round.signs) else return
   if not save.play(@flight, :hold_up(sign)) { return }
   move_on()
   if @round.is_over() { Window.focus("result") }

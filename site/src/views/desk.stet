@@ -3,6 +3,7 @@ import browser
 import icons { Icon }
 import ../rules/sign { longest_sign }
 import ../state/game
+import ../state/lettering
 import ./radio { Radio }
 
 pub view Desk() {
@@ -18,16 +19,16 @@ pub view Desk() {
         id="sign"
         aria-label="Your sign"
         aria-describedby="forecast complaint"
-        placeholder={if game.draft is none { "Letter a sign" } else { "Blank" }}
+        placeholder={if lettering.draft is none { "Letter a sign" } else { "Blank" }}
         maxlength={longest_sign}
         autocomplete="off"
         autocapitalize="characters"
         spellcheck="false"
-        value={game.draft else ""}
-        on.input={game.letter(value)}
+        value={lettering.draft else ""}
+        on.input={lettering.letter(value)}
       />
       <button id="hold-up" class="primary">
-        if game.lettered == "" { "Hold it up blank" } else { "Hold it up" }
+        if lettering.sign == "" { "Hold it up blank" } else { "Hold it up" }
       </button>
     </div>
     <div
@@ -37,13 +38,15 @@ pub view Desk() {
       on.pointerdown={@scroll_at_tap = window.scroll_y}
     >
       for letter in game.flight.alphabet() {
-        <Key class="key" on.press={game.add_letter("{Char(letter)}")}>"{Char(letter)}"</Key>
+        <Key class="key" on.press={lettering.add_letter("{Char(letter)}")}>"{Char(letter)}"</Key>
       }
-      <Key aria-label="Rub out a letter" on.press={game.rub_out()}><Icon name={icons.delete}/></Key>
-      <Key on.press={game.letter("")}>"Blank"</Key>
+      <Key aria-label="Rub out a letter" on.press={lettering.rub_out()}>
+        <Icon name={icons.delete}/>
+      </Key>
+      <Key on.press={lettering.letter("")}>"Blank"</Key>
       <span class="end"><Radio/></span>
     </div>
-    if game.draft is not none { <div class="strut" style.top="{@scroll_at_tap}px"></div> }
+    if lettering.draft is not none { <div class="strut" style.top="{@scroll_at_tap}px"></div> }
   </form>
 }
 

@@ -5,6 +5,7 @@ import ../rules/distance { distance }
 import ../rules/notes { Count, Notes }
 import ../rules/orders { Order }
 import ../state/game
+import ../state/lettering
 import ./cast { look_of }
 import ./people { Portrait }
 import ./words { sign_in_words }
@@ -49,7 +50,9 @@ view Card(traveler: Int, notes: Notes) {
       } else if notes.length() is some(length) {
         <span class="length">"{length} letters"</span>
       } else {
-        <button type="button" class="link" on.click={game.suggest("")}>"Find the length"</button>
+        <button type="button" class="link" on.click={lettering.suggest("")}>
+          "Find the length"
+        </button>
       }
     </header>
     if not game.round.has_met(traveler) {
@@ -61,7 +64,7 @@ view Card(traveler: Int, notes: Notes) {
       <Places places={notes.places()}/>
       <Orders orders={notes.orders()}/>
       <Spellings total={notes.fitting.size} shown={notes.shortlist()}/>
-      if game.lettered is some(sign)
+      if lettering.sign is some(sign)
           and game.flight.sounds_like_a_name(sign)
           and not @clues.is_empty() {
         <Verdict guess={sign} clues={@clues}/>
@@ -80,7 +83,7 @@ view Tile(letter: u8, count: Count) {
     class.absent={count.most == 0}
     aria-label="{Char(letter)}, {if @is_settled { "exactly" } else { "{count.least} to" }} {@times}"
     disabled={@is_settled}
-    on.click={game.suggest(game.flight.run_of(letter))}
+    on.click={lettering.suggest(game.flight.run_of(letter))}
   >
     <b>"{Char(letter)}"</b>
     <small>
@@ -121,7 +124,9 @@ view Spellings(total: Int, shown: List<Text>) {
       "{total.with_commas()} {if total == 1 { "spelling fits" } else { "spellings fit" }}"
     </p>
     for word in shown {
-      <button type="button" class="plain spelling" on.click={game.suggest(word)}>{word}</button>
+      <button type="button" class="plain spelling" on.click={lettering.suggest(word)}>
+        {word}
+      </button>
     }
   </div>
 }

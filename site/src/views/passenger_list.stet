@@ -1,21 +1,22 @@
 // An open passenger list. While a sign is being lettered, it shows how that would sort the names.
 import ../state/game
+import ../state/lettering
 import ./cast { look_of }
 import ./people { Portrait }
 import ./sheet { Label, Place, Sheet }
 
 pub view PassengerList() {
-  live sheet = Sheet(game.round, game.lettered)
+  live sheet = Sheet(game.round, lettering.sign)
 
   <h2>"Passenger list"</h2>
   <p class="guide">
-    if game.lettered is not none {
+    if lettering.sign is not none {
       "Sorted by the answer each would give."
     } else {
       "Start a sign, or pick a name, to see how it would split the list."
     }
   </p>
-  <div class="sheet" class.sorted={game.lettered is not none} style.--lines={@sheet.lines}>
+  <div class="sheet" class.sorted={lettering.sign is not none} style.--lines={@sheet.lines}>
     for item in @sheet.items key item.key() {
       match item {
         :label(line, label) => <Caption line={line} label={label}/>
@@ -57,7 +58,7 @@ view Name(name: Str, place: Place) {
     style.--column={place.column}
     aria-description={description(place)}
     disabled={place.standing != :possible}
-    on.click={game.suggest(name)}
+    on.click={lettering.suggest(name)}
   >
     {name}
   </button>

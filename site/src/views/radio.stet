@@ -5,6 +5,7 @@ import extra/data_table
 import widgets/dialog
 import ../rules/dispatch { Hint }
 import ../state/game
+import ../state/lettering
 import ../taps
 import ./words { SignText, sign_in_words }
 
@@ -24,7 +25,7 @@ pub view Radio() {
 
     @is_open = false
     await next_draw()
-    game.suggest(sign)
+    lettering.suggest(sign)
   }
 
   // A stray tap doesn't take the focus either, or the Enter that's meant for the sign would come

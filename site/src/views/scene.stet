@@ -1,12 +1,13 @@
 // The picture at the top of a flight, and the same news in words below it.
 import ../state/game
+import ../state/lettering
 import ./cast { look_of }
 import ./hall { Barrier, Hall }
 import ./people { Driver, Traveler }
 import ./words { edits_in_words, sign_in_words }
 
 // The last sign stays up, with its answers, until the player starts on the next.
-live draft = if game.round.is_over() { none } else { game.draft }
+live draft = if game.round.is_over() { none } else { lettering.draft }
 live is_raised = @draft is none and not game.round.signs.is_empty()
 
 live shown_sign: Text = if @draft is some(draft) {
