@@ -96,7 +96,7 @@ The owner has also decided these:
 
 ## The rules, and what's proved
 
-The rules are in site/src/rules, the page's state is in site/src/game.stet, and what's drawn is in
+The rules are in site/src/rules, the page's state is in site/src/state, and what's drawn is in
 site/src/views. The proofs cover only the rules, and don't rule out a hang or a crash. That the page
 uses each rule rightly is only tested.
 
@@ -125,7 +125,7 @@ all of their answers. Travelers with the same candidates share a *pool* on the p
 | The stars are earned | A flight has none until everyone is met. It then has one for that, one for keeping to its own par and one for taking no hints. A shift is over exactly when all its flights are, and going on to the next flight skips only finished ones. | stars, shift |
 
 The compiler also keeps the page from reading a waiting traveler's name, from putting a hint together
-itself, and from playing a move anywhere but in game.stet. Code in site/src/rules can read the names,
+itself, and from playing a move anywhere but in state/save.stet. Code in site/src/rules can read the names,
 so the page may call only the functions there that package.stet lists. A new one doesn't compile until
 it's listed, and that's the time to add it to secrecy.stet. This guards against slips. Anyone who sets
 out to can still work the names out from the shift's number.

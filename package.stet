@@ -8,7 +8,8 @@ limits site
   only site/src/state/save may use site/src/rules/shift.Shift.play
 
   // A move or a new shift has one way into the save, with the checks that go with it.
-  only site/src/state/game may use site/src/state/save.play, site/src/state/save.start, site/src/state/save.open_link
+  only site/src/state/game may use site/src/state/save.play
+  only site/src/state/new_shift may use site/src/state/save.start, site/src/state/save.open_link
 
   // Any function in the rules can read a waiting traveler's name, so the page may call only those
   // that are listed here, file by file. Before you add one that's given a round or a shift, claim

@@ -1,5 +1,6 @@
 import icons { Icon }
 import widgets/tabs
+import ./state/address
 import ./state/game
 import ./state/lettering
 import ./state/save
@@ -27,7 +28,7 @@ view Page() {
           "Your saved shift couldn't be read, so this is a fresh one."
         </p>
       }
-      if game.is_link_bad {
+      if address.has_bad_link {
         <p class="alert warning" role="alert">"That link has no shift number from 1 to 999,999."</p>
       }
       <Board/>

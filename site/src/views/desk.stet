@@ -1,9 +1,11 @@
 // Where the player letters a sign, by typing or with the flight's own letters.
 import browser
 import icons { Icon }
+import ../rules/forecast { Forecast }
 import ../rules/sign { longest_sign }
 import ../state/game
 import ../state/lettering
+import ../state/notebook
 import ./radio { Radio }
 
 pub view Desk() {
@@ -72,11 +74,17 @@ view Key(children: view(), on.press, ...button) {
 view ForecastWords() {
   live noun = if game.flight.access == :open { "name" } else { "spelling" }
 
-  forecast = game.forecast else return
+  // A sign that would be refused has only its complaint.
+  live forecast: Forecast? = if game.complaint is none {
+    game.round.forecast(try lettering.sign, game.flight, notebook.notes)
+  } else {
+    none
+  }
 
-  match forecast {
-    :tells_nothing => "This sign would tell nothing."
-    :leaves_at_most(most) => {
+  match @forecast {
+    none => {}
+    some(:tells_nothing) => "This sign would tell nothing."
+    some(:leaves_at_most(most)) => {
       "At worst, it leaves "
       <b>"{most.with_commas()} {@noun}{if most == 1 { "" } else { "s" }}"</b>
       if game.round.waiting().size > 1 { " for one traveler." } else { "." }

@@ -6,6 +6,7 @@ import ../rules/notes { Count, Notes }
 import ../rules/orders { Order }
 import ../state/game
 import ../state/lettering
+import ../state/notebook
 import ./cast { look_of }
 import ./people { Portrait }
 import ./words { sign_in_words }
@@ -34,7 +35,7 @@ pub view Notebook() {
       </li>
     </ol>
   </details>
-  for traveler, notes in game.notebook key traveler { <Card traveler={traveler} notes={notes}/> }
+  for traveler, notes in notebook.notes key traveler { <Card traveler={traveler} notes={notes}/> }
 }
 
 view Card(traveler: Int, notes: Notes) {

@@ -1,11 +1,11 @@
 // The question before a shift in progress is cleared.
 import widgets/dialog
 import ../rules/shift { Shift, ShiftNumber }
-import ../state/game
+import ../state/new_shift
 import ../state/save
 
 pub view Question() {
-  next = game.asked else return
+  next = new_shift.asked else return
 
   // If another tab plays on, the key puts the question afresh, with the focus back on keeping.
   <Stakes key={save.shift} shift={save.shift} next={next}/>
@@ -17,7 +17,7 @@ view Stakes(shift: Shift, next: ShiftNumber) {
   <dialog.AlertDialog
     aria-labelledby="question"
     aria-describedby="stakes"
-    on.close={game.keep_shift()}
+    on.close={new_shift.cancel()}
   >
     <h2 id="question">"Clear shift {shift.number}?"</h2>
     <p id="stakes">
@@ -28,11 +28,11 @@ view Stakes(shift: Shift, next: ShiftNumber) {
     <footer>
       <button
         type="button"
-        on.click={if event.click_count <= 1 { game.start_shift(next, given_up: shift) }}
+        on.click={if event.click_count <= 1 { new_shift.start(next, given_up: shift) }}
       >
         "Clear it and start shift {next}"
       </button>
-      <button type="button" class="primary" autofocus on.click={game.keep_shift()}>
+      <button type="button" class="primary" autofocus on.click={new_shift.cancel()}>
         "Keep this shift"
       </button>
     </footer>

@@ -6,6 +6,7 @@ import ../rules/flights { Flight }
 import ../rules/shift { ShiftNumber }
 import ../rules/stars { most_stars }
 import ../state/game
+import ../state/new_shift
 import ../state/save
 import ./board { Stars }
 import ./question { Question }
@@ -65,7 +66,7 @@ view Flights() {
 view NewShift() {
   var number: ShiftNumber? = ShiftNumber.of(save.shift.number + 1) else 1
 
-  <form on.submit={if @number is some(chosen) { game.start_shift(chosen) }}>
+  <form on.submit={if @number is some(chosen) { new_shift.start(chosen) }}>
     <label>
       "Next shift's number"
       <input inputmode="numeric" value={edit @number}/>
