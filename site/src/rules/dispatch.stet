@@ -1,8 +1,9 @@
 // The dispatcher, who gives hints. Dispatch sees the list and the answers, but not who's waiting.
 import random { Rng }
 import ./flights { Flight }
-import ./hint { is_possible, largest_group, pick, without_repeats, worst_case }
+import ./lists { without_repeats }
 import ./sign { is_sign, longest_sign }
+import ./worst_case { is_possible, largest_group, worst_case }
 
 const scribbles_tried = 12
 
@@ -68,6 +69,24 @@ internal fn advise(flight: Flight, crowds: [List<Text>], used: [Text]) -> Hint? 
     and is_possible(name.sign, crowds)
     and every crowd in crowds { is_unbeaten(name.sign, crowd, crowds) }
   Hint { offers, best }
+}
+
+// The offered sign with the smallest worst case. A tie goes to a possible name, since only a name
+// can finish the round, and after that to the sign that was offered first.
+fn pick(offered: [Text], crowds: [List<Text>]) -> Text? {
+  claim (result is none) == offered.is_empty()
+  claim if result is some(best) {
+    offered.has(best)
+      and every sign in offered { worst_case(best, crowds) <= worst_case(sign, crowds) }
+  }
+
+  claim if result is some(best) and not is_possible(best, crowds) {
+    every sign in offered {
+      if is_possible(sign, crowds) { worst_case(best, crowds) < worst_case(sign, crowds) }
+    }
+  }
+
+  offered.min_by(sign => (worst_case(sign, crowds), not is_possible(sign, crowds)))
 }
 
 // A possible name for each traveler, and then some nonsense.

@@ -2,6 +2,12 @@ import ./passengers { Passengers }
 import ./round { Round }
 import ./sign { Sign }
 
+const fours: List<Text> = ["KIRA", "MARA", "MIRA"]
+
+expect pick(["", "MIRA", "KIRA", "MARA"], [fours]) == "KIRA"
+expect pick(["KARA", "KIRO", "MARA"], [fours]) == "MARA"
+expect pick([], [fours]) is none
+
 // Plays a round by hints alone, and returns how many signs it took.
 fn follow_hints(shift: Int, flight: Flight) -> Int {
   var round = Round(Passengers(shift, flight))

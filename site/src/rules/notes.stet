@@ -2,8 +2,9 @@
 // listed.
 import ./clues { Clue, candidates, fits, sifts_in_stages }
 import ./flights { Flight }
+import ./lists { sorted_list }
 import ./orders { Order, appear_in_order, order_in }
-import ./spellings { in_order, spellings }
+import ./spellings { spellings }
 
 const most_shown = 8
 
@@ -124,7 +125,7 @@ fn letters_at(at: Int, words: [Text]) -> List<u8> {
 
   claim result.all_distinct(letter => letter) and result.is_sorted()
 
-  in_order(Set.of(words.map(word => word[at])))
+  sorted_list(Set.of(words.map(word => word[at])))
 }
 
 // What each short sign says of the order of the letters, even one from before the length was

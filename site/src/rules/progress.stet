@@ -4,8 +4,8 @@ import ./dispatch { Offer }
 import ./distance { distance }
 import ./edits { zero_means_same }
 import ./flights { Flight }
-import ./hint { keeps_its_promise, largest_group, left_after, one_group_is_left }
 import ./round { Round }
+import ./worst_case { keeps_its_promise, largest_group, left_after, one_group_is_left }
 
 // Whether `after` is the round that comes of holding up this sign.
 pub spec fn follows(before: Round, sign: Text, after: Round) -> Bool {

@@ -5,10 +5,10 @@ import ./distance { distance, fewest }
 import ./edits { zero_means_same }
 import ./flights { Flight }
 import ./forecast { Forecast, forecast }
-import ./hint { is_possible, largest_group, worst_case }
 import ./notes { Notes, with_shared_notes }
 import ./passengers { Passengers }
 import ./sign { Sign, is_sign }
+import ./worst_case { is_possible, largest_group, worst_case }
 
 pub type Round {
   pub readonly passengers: Passengers,

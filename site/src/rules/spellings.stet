@@ -1,5 +1,6 @@
 // Every word that could be a name on a flight. Nothing here is told which of them are listed.
 import ./flights { Flight }
+import ./lists { sorted_list }
 
 // Each spelling once, in alphabetical order.
 pub fn spellings(flight: Flight) -> List<Text> {
@@ -30,7 +31,7 @@ pub fn spellings(flight: Flight) -> List<Text> {
     }
   }
 
-  in_order(found)
+  sorted_list(found)
 }
 
 // Whether a word keeps every rule of the flight's names, apart from their lengths.
@@ -100,14 +101,4 @@ fn may_follow(flight: Flight, start: [u8], letter: u8) -> Bool {
   last = start.last() else return true
   if flight.vowels.has(letter) { return not flight.vowels.has(last) }
   flight.vowels.has(last) and start.get(start.size - 2) != letter
-}
-
-internal fn in_order<T: Key + Ordered + Copy>(items: Set<T>) -> List<T> {
-  claim every item: T { result.has(item) == items.has(item) }
-  claim result.all_distinct(item => item) and result.is_sorted()
-
-  var list = List<T>()
-  for item in items { list.push(item) }
-  list.sort()
-  list
 }

@@ -8,7 +8,3 @@ expect largest_group("KIRA", []) == 0
 
 expect worst_case("", [others, fours]) == 3
 expect worst_case("", [others]) == 2
-
-expect pick(["", "MIRA", "KIRA", "MARA"], [fours]) == "KIRA"
-expect pick(["KARA", "KIRO", "MARA"], [fours]) == "MARA"
-expect pick([], [fours]) is none
