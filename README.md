@@ -112,12 +112,12 @@ all of their answers. Travelers with the same candidates share a *pool* on the p
 | A traveler tells only the number | A round gives out a name only once it's been held up. Two rounds with the same list, signs, hints and answers agree on who's been met, the candidates, the list's pools, the names left, a sign's worst case, the hint and the stars. | round, secrecy |
 | A sealed list stays sealed | The notebook and a sealed flight's worst-case line depend only on the flight, the signs and the answers, and never on the list or on hints. | secrecy |
 | Crossing off is fair | The candidates are exactly the listed names that fit all of a traveler's answers, and their real name is always one. Each waiting traveler is in a pool that has just their candidates, and each name is sorted under the answer that it would give, which has just one group. | clues, round, sorting |
-| A hint is the best on offer | There's a hint exactly when one has been taken since the last sign and someone is waiting. No offer has a smaller worst case, counting every waiting traveler, and a tie goes to a possible name. The number beside each offer is its worst case. A hint counts listed names, even on a sealed flight. | hint, dispatch, round |
-| A hint is worth its star | No listed name that fits a waiting traveler's answers has a smaller worst case than the hint's sign, and the best of those names is on offer. | dispatch, round |
+| A hint is the best on offer | There's a hint exactly when one has been taken since the last sign and someone is waiting. No offer has a smaller worst case, counting every waiting traveler, and a tie goes to a possible name. The number beside each offer is its worst case. A hint counts listed names, even on a sealed flight. | worst_case, hint, round |
+| A hint is worth its star | No listed name that fits a waiting traveler's answers has a smaller worst case than the hint's sign, and the best of those names is on offer. | hint, round |
 | A hint helps | The offers are different, valid signs that haven't been used, with a possible name for each waiting traveler. None leaves anyone more candidates than its number. The best one meets someone or crosses off a name, and puts none back, so following hints finishes a flight. | round, progress |
 | The notebook is exact | A traveler's spellings are just the words that could be a name and would have given all of their answers, each once and in order, whichever earlier notes were used to save time. Their real name is always one. They're listed exactly when there are eight or fewer. There's a length exactly when they all have it. A tile's least and most are those of the spellings, and a box has just the letters that they have in that place, in order. Each note on order is true of them all. | spellings, notes, orders, round, shift |
 | A verdict is fair | The notebook judges spellings, and no other word. It rules one out exactly when a traveler of that name would have given a different answer. | flights, clues |
-| A worst case is exact | The line above the field gives the largest group that would answer the sign alike, among any one waiting traveler's candidates, or their spellings on a sealed flight. It says that a sign would tell nothing exactly when the sign could neither rule out any of those nor meet anyone. | forecast, hint, round |
+| A worst case is exact | The line above the field gives the largest group that would answer the sign alike, among any one waiting traveler's candidates, or their spellings on a sealed flight. It says that a sign would tell nothing exactly when the sign could neither rule out any of those nor meet anyone. | forecast, worst_case, round |
 | The ending is honest | A line-up's top row spells the sign, its bottom row spells the name, and it marks as many edits as the answer. "Names left" counts the names that fit that traveler's answers up to that sign. | lineup, round |
 | A shift isn't lost unasked | A shift that has a sign or a hint, and someone waiting on any flight, is replaced exactly when the yes was for that shift as it now stands. Otherwise it's left as it was. One with no moves, or with everyone met, is replaced at once. | shift |
 | A link carries just a shift's number | A link is the page's address, cut at any `?` or `#`, and then `?shift=` and the number. Unaltered, it reads back as that number. On one version of the page, that number always gives the same lists and travelers, whatever has been played. Text is accepted as a number exactly when it's plain digits worth 1 to 999,999, but picking that text out of any other address is only tested. | link |

@@ -36,14 +36,16 @@ fn Model.fitting(self, name: Str, turns: Int) -> List<Text> {
   @list.filter(other => @signs[..turns].all(sign => distance(sign, other) == distance(sign, name)))
 }
 
-fn Model.crowds(self) -> List<List<Text>> { @waiting().map(name => @fitting(name, @signs.size)) }
+fn Model.candidates(self) -> List<List<Text>> {
+  @waiting().map(name => @fitting(name, @signs.size))
+}
 
-fn Model.most_left(self, sign: Str) -> Int { most_alike(sign, @crowds()) }
+fn Model.most_left(self, sign: Str) -> Int { most_alike(sign, @candidates()) }
 
-fn most_alike(sign: Str, crowds: [List<Text>]) -> Int {
+fn most_alike(sign: Str, fitting: [List<Text>]) -> Int {
   var tally = Map<(Int, Int), Int>()
-  for at, crowd in crowds {
-    for name in crowd { tally.get_or_insert((at, distance(sign, name)), 0) += 1 }
+  for at, words in fitting {
+    for word in words { tally.get_or_insert((at, distance(sign, word)), 0) += 1 }
   }
 
   tally.values().max() else 0
@@ -52,12 +54,17 @@ fn most_alike(sign: Str, crowds: [List<Text>]) -> Int {
 // Letters a listed name, which is left in the field, and reads the line above it.
 fn expect_forecast(tab: BrowserTab, model: Model) {
   (draft, is_open) = (model.list[0], model.flight.access == :open)
-  crowds = if is_open { model.crowds() } else { model.waiting().map(name => model.spellings(name)) }
+  fitting = if is_open {
+    model.candidates()
+  } else {
+    model.waiting().map(name => model.spellings(name))
+  }
+
   is_useless =
-    crowds.all(crowd => not crowd.has(draft) and most_alike(draft, [crowd]) == crowd.size)
-  most = most_alike(draft, crowds)
+    fitting.all(words => not words.has(draft) and most_alike(draft, [words]) == words.size)
+  most = most_alike(draft, fitting)
   noun = if is_open { "name" } else { "spelling" }
-  whose = if crowds.size > 1 { " for one traveler" } else { "" }
+  whose = if fitting.size > 1 { " for one traveler" } else { "" }
 
   tab.type("Your sign", draft)
   expect tab.texts(css(".forecast")).join("")
@@ -94,15 +101,15 @@ data Section { heading: Text, names: List<Text> }
 // An open list, from top to bottom.
 fn Model.sections(self, draft: Text?) -> List<Section> {
   var sections = List<Section>()
-  for crowd in Set.of(@crowds()) {
+  for names in Set.of(@candidates()) {
     looks = List
       .filled_by(@wanted.size, traveler => traveler)
-      .filter(traveler => crowd.has(@wanted[traveler]))
+      .filter(traveler => names.has(@wanted[traveler]))
       .map(traveler => look_of(@flight, traveler).label)
     who = if looks.size == 3 { "All three" } else { looks.join(" and ") }
     sections.push(Section {
-      heading: "{who}: {crowd.size.with_noun("name fits", "names fit")}",
-      names: crowd.sorted_by(name => draft.map(sign => distance(sign, name)) else 0),
+      heading: "{who}: {names.size.with_noun("name fits", "names fit")}",
+      names: names.sorted_by(name => draft.map(sign => distance(sign, name)) else 0),
     })
   }
 
@@ -202,7 +209,7 @@ fn checked_hint(tab: BrowserTab, model: Model) -> Text {
   offers = tab.texts(css(".offers tbody td:first-child")).map(sign => sign.replace("blank", ""))
   expect tab.texts(css(".offers .bar")) == offers.map(sign => "{model.most_left(sign)}")
   expect offers.all(sign => not model.signs.has(sign))
-  expect model.crowds().all(crowd => offers.any(sign => crowd.has(sign)))
+  expect model.candidates().all(theirs => offers.any(sign => theirs.has(sign)))
 
   best = tab.texts(css("dialog h2"))
     .join("")
@@ -211,7 +218,7 @@ fn checked_hint(tab: BrowserTab, model: Model) -> Text {
   expect offers.has(best) and offers.all(sign => model.most_left(best) <= model.most_left(sign))
 
   // The best of all the names that fit is on offer, in a table that's still short.
-  names = model.crowds().flat_map(crowd => crowd)
+  names = model.candidates().flat_map(theirs => theirs)
   expect offers.filter(sign => names.has(sign)).map(sign => model.most_left(sign)).min()
     == names.map(name => model.most_left(name)).min()
   expect offers.size <= model.waiting().size + 4

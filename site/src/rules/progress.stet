@@ -1,9 +1,9 @@
 // Proves what following a hint does for the player. None of this is built into the page.
 import ./clues { Clue }
-import ./dispatch { Offer }
 import ./distance { distance }
 import ./edits { zero_means_same }
 import ./flights { Flight }
+import ./hint { Offer }
 import ./round { Round }
 import ./worst_case { keeps_its_promise, largest_group, left_after, one_group_is_left }
 

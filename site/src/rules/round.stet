@@ -1,10 +1,10 @@
 // One flight: who the driver has come for, and the signs that have been held up to them.
 import ./clues { Clue, candidates, fits, narrowing }
-import ./dispatch { Hint, advise, are_waiting }
 import ./distance { distance, fewest }
 import ./edits { zero_means_same }
 import ./flights { Flight }
 import ./forecast { Forecast, forecast }
+import ./hint { Hint, advise, are_waiting }
 import ./notes { Notes, with_shared_notes }
 import ./passengers { Passengers }
 import ./sign { Sign, is_sign }
@@ -165,14 +165,14 @@ pub fn Round.notebook(self, flight: Flight, earlier: [Notes]) -> List<Notes> {
 }
 
 // The candidates of each traveler who is still waiting.
-pub fn Round.crowds(self) -> List<List<Text>> {
+pub fn Round.waiting_candidates(self) -> List<List<Text>> {
   claim every traveler, name in @passengers.wanted {
     @signs.has(name) or result.has(@candidates(traveler))
   }
 
-  claim every crowd in result {
+  claim every names in result {
     any traveler, name in @passengers.wanted {
-      not @signs.has(name) and crowd == @candidates(traveler)
+      not @signs.has(name) and names == @candidates(traveler)
     }
   }
 
@@ -186,7 +186,7 @@ pub fn Round.crowds(self) -> List<List<Text>> {
 pub fn Round.forecast(self, sign: Text, flight: Flight, notebook: [Notes]) -> Forecast {
   require flight.access == :open or notebook.size == @passengers.wanted.size
   claim if flight.access == :open {
-    result == forecast(sign, @crowds())
+    result == forecast(sign, @waiting_candidates())
   } else {
     result == forecast(sign, @waiting().map(traveler => notebook[traveler].fitting))
   }
@@ -200,7 +200,7 @@ pub fn Round.forecast(self, sign: Text, flight: Flight, notebook: [Notes]) -> Fo
     }
   }
 
-  if flight.access == :open { return forecast(sign, @crowds()) }
+  if flight.access == :open { return forecast(sign, @waiting_candidates()) }
   forecast(sign, @waiting().map(traveler => notebook[traveler].fitting))
 }
 
@@ -212,15 +212,17 @@ pub fn Round.hint(self, flight: Flight) -> Hint? {
   // It picks the offer with the smallest worst case, over all the travelers who are waiting.
   claim if result is some(given) {
     (any offer in given.offers { offer.sign == given.best }) and every offer in given.offers {
-      offer.worst_case == worst_case(offer.sign, @crowds())
-        and worst_case(given.best, @crowds()) <= offer.worst_case
+      offer.worst_case == worst_case(offer.sign, @waiting_candidates())
+        and worst_case(given.best, @waiting_candidates()) <= offer.worst_case
     }
   }
 
   // A tie goes to a possible name.
-  claim if result is some(given) and not is_possible(given.best, @crowds()) {
+  claim if result is some(given) and not is_possible(given.best, @waiting_candidates()) {
     every offer in given.offers {
-      if is_possible(offer.sign, @crowds()) { worst_case(given.best, @crowds()) < offer.worst_case }
+      if is_possible(offer.sign, @waiting_candidates()) {
+        worst_case(given.best, @waiting_candidates()) < offer.worst_case
+      }
     }
   }
 
@@ -229,7 +231,7 @@ pub fn Round.hint(self, flight: Flight) -> Hint? {
     every traveler, own_name in @passengers.wanted {
       every name in @passengers.list {
         if not @signs.has(own_name) and fits(name, @clues(traveler)) {
-          worst_case(given.best, @crowds()) <= worst_case(name, @crowds())
+          worst_case(given.best, @waiting_candidates()) <= worst_case(name, @waiting_candidates())
         }
       }
     }
@@ -238,8 +240,8 @@ pub fn Round.hint(self, flight: Flight) -> Hint? {
   // The best of those names is on offer, even when nonsense does better.
   claim if result is some(given) {
     any offer in given.offers {
-      is_possible(offer.sign, @crowds()) and every crowd in @crowds() {
-        every name in crowd { offer.worst_case <= worst_case(name, @crowds()) }
+      is_possible(offer.sign, @waiting_candidates()) and every names in @waiting_candidates() {
+        every name in names { offer.worst_case <= worst_case(name, @waiting_candidates()) }
       }
     }
   }
@@ -254,12 +256,12 @@ pub fn Round.hint(self, flight: Flight) -> Hint? {
   claim if result is some(given) {
     every traveler, name in @passengers.wanted {
       if not @signs.has(name) {
-        crowd = @candidates(traveler)
-        (any offer in given.offers { crowd.has(offer.sign) })
-          and every offer in given.offers { largest_group(offer.sign, crowd) <= offer.worst_case }
+        names = @candidates(traveler)
+        (any offer in given.offers { names.has(offer.sign) })
+          and every offer in given.offers { largest_group(offer.sign, names) <= offer.worst_case }
       }
     }
   }
 
-  if @has_hint() { advise(flight, @crowds(), @signs) } else { none }
+  if @has_hint() { advise(flight, @waiting_candidates(), @signs) } else { none }
 }

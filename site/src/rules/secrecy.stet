@@ -42,7 +42,7 @@ pub proof fn a_round_tells_only_the_numbers(one: Round, other: Round, flight: Fl
   require sound_alike(one, other)
   claim one.travelers() == other.travelers() and one.waiting() == other.waiting()
   claim one.is_over() == other.is_over() and one.names_met() == other.names_met()
-  claim one.crowds() == other.crowds() and pools(one) == pools(other)
+  claim one.waiting_candidates() == other.waiting_candidates() and pools(one) == pools(other)
   claim one.has_hint() == other.has_hint() and one.hint(flight) == other.hint(flight)
   claim if flight.access == :open {
     every sign: Text {

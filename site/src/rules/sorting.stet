@@ -17,15 +17,15 @@ pub fn pools(round: Round) -> List<Pool> {
     any pool in result { pool.travelers.has(traveler) }
   }
 
-  pool_together(round.waiting(), round.crowds())
+  pool_together(round.waiting(), round.waiting_candidates())
 }
 
 // This isn't given the round, so not even the order of the pools can depend on anyone's name.
-fn pool_together(waiting: [Int], crowds: [List<Text>]) -> List<Pool> {
-  proved require crowds.size == waiting.size
+fn pool_together(waiting: [Int], candidates: [List<Text>]) -> List<Pool> {
+  proved require candidates.size == waiting.size
   claim every pool in result {
     every traveler in pool.travelers {
-      any at, other in waiting { other == traveler and pool.names == crowds[at] }
+      any at, other in waiting { other == traveler and pool.names == candidates[at] }
     }
   }
 
@@ -37,15 +37,15 @@ fn pool_together(waiting: [Int], crowds: [List<Text>]) -> List<Pool> {
   for at, traveler in waiting {
     invariant every names, travelers in sharing {
       every member in travelers {
-        any i, other in waiting { other == member and names == crowds[i] }
+        any i, other in waiting { other == member and names == candidates[i] }
       }
     }
 
     invariant every i in 0..at {
-      sharing.get(crowds[i]) is some(travelers) and travelers.has(waiting[i])
+      sharing.get(candidates[i]) is some(travelers) and travelers.has(waiting[i])
     }
 
-    sharing.get_or_insert(crowds[at], []).push(traveler)
+    sharing.get_or_insert(candidates[at], []).push(traveler)
   }
 
   sharing.map((names, travelers) => Pool { travelers, names })

@@ -3,7 +3,7 @@ import fields
 import icons { Icon }
 import extra/data_table
 import widgets/dialog
-import ../rules/dispatch { Hint }
+import ../rules/hint { Hint }
 import ../state/game
 import ../state/lettering
 import ../taps

@@ -20,9 +20,9 @@ fn follow_hints(shift: Int, flight: Flight) -> Int {
       offer => Sign.of(offer.sign) is not none and not round.signs.has(offer.sign)
     )
 
-    promised = worst_case(given.best, round.crowds())
+    promised = worst_case(given.best, round.waiting_candidates())
     round.hold_up(Sign.of(given.best) else panic("the hint isn't a sign"))
-    expect round.crowds().all(crowd => crowd.size <= promised)
+    expect round.waiting_candidates().all(names => names.size <= promised)
   }
 
   expect round.is_over()
