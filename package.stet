@@ -17,7 +17,7 @@ limits site
   only site/src/rules/ may use site/src/rules/ except site/src/rules/clues.stet, site/src/rules/distance.stet, site/src/rules/flights.stet, site/src/rules/lineup.stet, site/src/rules/link.stet, site/src/rules/notes.stet, site/src/rules/round.stet, site/src/rules/shift.stet, site/src/rules/sign.stet, site/src/rules/sorting.stet, site/src/rules/stars.stet
   only site/src/rules/ may use site/src/rules/clues.stet except site/src/rules/clues.objection
   only site/src/rules/ may use site/src/rules/distance.stet except site/src/rules/distance.distance
-  only site/src/rules/ may use site/src/rules/flights.stet except site/src/rules/flights.Flight.alphabet, site/src/rules/flights.Flight.run_of, site/src/rules/flights.Flight.sounds_like_a_name
+  only site/src/rules/ may use site/src/rules/flights.stet except site/src/rules/flights.Flight.alphabet, site/src/rules/flights.Flight.passes_spelling_check, site/src/rules/flights.Flight.run_of
   only site/src/rules/ may use site/src/rules/lineup.stet except site/src/rules/lineup.Column.in_name, site/src/rules/lineup.Column.on_sign, site/src/rules/lineup.line_up
   only site/src/rules/ may use site/src/rules/link.stet except site/src/rules/link.follow_link, site/src/rules/link.link_to, site/src/rules/link.page_of, site/src/rules/link.read_link
   only site/src/rules/ may use site/src/rules/notes.stet except site/src/rules/notes.Notes.count, site/src/rules/notes.Notes.length, site/src/rules/notes.Notes.orders, site/src/rules/notes.Notes.places, site/src/rules/notes.Notes.shortlist

@@ -34,15 +34,16 @@ pub fn Flight.run_of(self, letter: u8) -> Text {
 
 // What the page tells the player of a flight's names: their length, their letters, their rhythm,
 // and that no consonant is the same as the consonant before it. A word like that is a spelling.
-pub spec fn Flight.could_have(self, name: [u8]) -> Bool {
-  @shortest <= name.size <= @longest
-    and (every letter in name { @consonants.has(letter) or @vowels.has(letter) })
-    and (every at in 1..name.size { @vowels.has(name[at]) != @vowels.has(name[at - 1]) })
-    and every at in 2..name.size { @vowels.has(name[at]) or name[at] != name[at - 2] }
+pub spec fn Flight.is_spelling(self, word: [u8]) -> Bool {
+  @shortest <= word.size <= @longest
+    and (every letter in word { @consonants.has(letter) or @vowels.has(letter) })
+    and (every at in 1..word.size { @vowels.has(word[at]) != @vowels.has(word[at - 1]) })
+    and every at in 2..word.size { @vowels.has(word[at]) or word[at] != word[at - 2] }
 }
 
-pub fn Flight.sounds_like_a_name(self, word: Str) -> Bool {
-  claim result == @could_have(word)
+// The same rule, as code that the page can run.
+pub fn Flight.passes_spelling_check(self, word: Str) -> Bool {
+  claim result == @is_spelling(word)
 
   if not (@shortest <= word.size <= @longest) { return false }
   for at, letter in word.bytes {
@@ -54,6 +55,6 @@ pub fn Flight.sounds_like_a_name(self, word: Str) -> Bool {
   true
 }
 
-expect Flight.noon.sounds_like_a_name(each("MOKO", "ATEMO", "KOMOK"))
-expect not Flight.noon.sounds_like_a_name(each("MOK", "MOKOMO", "KKKKK", "MOAK", "MOLO"))
-expect not Flight.noon.sounds_like_a_name(each("KOKO", "AKEK", "MOTAT"))
+expect Flight.noon.passes_spelling_check(each("MOKO", "ATEMO", "KOMOK"))
+expect not Flight.noon.passes_spelling_check(each("MOK", "MOKOMO", "KKKKK", "MOAK", "MOLO"))
+expect not Flight.noon.passes_spelling_check(each("KOKO", "AKEK", "MOTAT"))

@@ -18,7 +18,7 @@ pub type Notes {
   // These are just the words that could be the name, for all that the player has been told. Each is
   // there once, so their number is right too.
   claim every word: Text {
-    @fitting.has(word) == (@flight.could_have(word) and fits(word, @clues))
+    @fitting.has(word) == (@flight.is_spelling(word) and fits(word, @clues))
   }
   claim @fitting.all_distinct(word => word) and @fitting.is_sorted()
 

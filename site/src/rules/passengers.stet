@@ -14,12 +14,12 @@ pub type Passengers { pub readonly list: List<Text>, internal readonly wanted: L
 internal fn Passengers.new(shift: Int, flight: Flight) -> Passengers {
   claim result.list.size == flight.listed and result.list.all_distinct(name => name)
   claim result.wanted.size == flight.travelers and result.wanted.all_distinct(name => name)
-  claim every name in result.list { flight.could_have(name) }
+  claim every name in result.list { flight.is_spelling(name) }
 
   var rng = random.stream(shift, Int(flight))
   var invented = Set<Text>()
   while invented.size < flight.listed {
-    invariant every name in invented { flight.could_have(name) and is_sign(name) }
+    invariant every name in invented { flight.is_spelling(name) and is_sign(name) }
 
     invented.add(invent_name(edit rng, flight))
   }
@@ -33,7 +33,7 @@ internal fn Passengers.new(shift: Int, flight: Flight) -> Passengers {
 // Vowels and consonants take turns, which makes a name easy to say. No consonant follows itself, or
 // names would stammer.
 fn invent_name(edit rng: Rng, flight: Flight) -> Text {
-  claim flight.could_have(result) and is_sign(result)
+  claim flight.is_spelling(result) and is_sign(result)
 
   var name = "", is_vowel = rng.below(4) == 0, last_consonant: u8? = none
   for size in 0..rng.between(flight.shortest, flight.longest) {

@@ -156,7 +156,7 @@ pub fn Round.notebook(self, flight: Flight, earlier: [Notes]) -> List<Notes> {
 
   // A traveler's real name is never ruled out.
   claim every traveler, name in @passengers.wanted {
-    if flight.could_have(name) { result[traveler].fitting.has(name) }
+    if flight.is_spelling(name) { result[traveler].fitting.has(name) }
   }
 
   answers = @travelers().map(traveler => @clues(traveler))

@@ -8,7 +8,7 @@ import ./sorting { pools }
 import ./stars { stars }
 
 // Two rounds with the same signs and answers. Their travelers may be different people.
-pub spec fn answer_alike(one: Round, other: Round) -> Bool {
+pub spec fn same_answers(one: Round, other: Round) -> Bool {
   one.passengers.wanted.size == other.passengers.wanted.size
     and one.signs == other.signs
     and every traveler in 0..one.passengers.wanted.size {
@@ -16,16 +16,16 @@ pub spec fn answer_alike(one: Round, other: Round) -> Bool {
     }
 }
 
-// They have the same list and hints too.
-pub spec fn sound_alike(one: Round, other: Round) -> Bool {
-  answer_alike(one, other)
+// All that the player could know of them is the same.
+pub spec fn same_answers_list_and_hints(one: Round, other: Round) -> Bool {
+  same_answers(one, other)
     and one.passengers.list == other.passengers.list
     and one.hints == other.hints
 }
 
 // Nothing that the page can ask about a traveler tells two such rounds apart.
 pub proof fn a_traveler_tells_only_the_number(one: Round, other: Round, traveler: Int) {
-  require sound_alike(one, other) and 0 <= traveler < one.passengers.wanted.size
+  require same_answers_list_and_hints(one, other) and 0 <= traveler < one.passengers.wanted.size
   claim one.has_met(traveler) == other.has_met(traveler)
   claim one.name_of(traveler) == other.name_of(traveler)
   claim one.candidates(traveler) == other.candidates(traveler)
@@ -39,7 +39,7 @@ pub proof fn a_traveler_tells_only_the_number(one: Round, other: Round, traveler
 
 // Nor does anything that it can ask about the whole round, even a hint.
 pub proof fn a_round_tells_only_the_numbers(one: Round, other: Round, flight: Flight) {
-  require sound_alike(one, other)
+  require same_answers_list_and_hints(one, other)
   claim one.travelers() == other.travelers() and one.waiting() == other.waiting()
   claim one.is_over() == other.is_over() and one.names_met() == other.names_met()
   claim one.waiting_candidates() == other.waiting_candidates() and pools(one) == pools(other)
@@ -79,7 +79,7 @@ pub proof fn the_notebook_ignores_the_list(
   others_earlier: [Notes],
   sign: Text,
 ) {
-  require answer_alike(one, other)
+  require same_answers(one, other)
 
   spec ones = one.notebook(flight, ones_earlier)
   spec others = other.notebook(flight, others_earlier)
@@ -114,7 +114,7 @@ proof fn same_names_met(one: [Text], other: [Text], signs: [Text]) {
 
 // Someone who has been met answered 0, and only one name does that.
 proof fn met_alike(one: Round, other: Round, traveler: Int) {
-  require answer_alike(one, other) and 0 <= traveler < one.passengers.wanted.size
+  require same_answers(one, other) and 0 <= traveler < one.passengers.wanted.size
 
   spec name = one.passengers.wanted[traveler]
   claim if one.signs.has(name) { other.passengers.wanted[traveler] == name }

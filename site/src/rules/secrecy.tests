@@ -1,7 +1,10 @@
 import ./helpers { small_round }
 
-// The lemmas would say nothing if a round sounded like no other.
-test "different travelers can sound alike, until an answer tells them apart" {
-  claim sound_alike(small_round(["KIM", "MARA"], ["KIM"]), small_round(["KIM", "MARIO"], ["KIM"]))
-  claim not sound_alike(small_round(["MARA"], [""]), small_round(["MARIO"], [""]))
+// The lemmas would say nothing if no two rounds were alike.
+test "different travelers can give the same answers, until a sign tells them apart" {
+  claim same_answers_list_and_hints(
+    small_round(["KIM", "MARA"], ["KIM"]),
+    small_round(["KIM", "MARIO"], ["KIM"]),
+  )
+  claim not same_answers_list_and_hints(small_round(["MARA"], [""]), small_round(["MARIO"], [""]))
 }

@@ -53,7 +53,7 @@ pub fn Shift.round(self, flight: Flight) -> Round {
   claim result.passengers == Passengers(@number, flight)
 
   // The notebook relies on this.
-  claim every name in result.passengers.wanted { flight.could_have(name) }
+  claim every name in result.passengers.wanted { flight.is_spelling(name) }
 
   claim result.signs == counted_signs(@log, flight, result.passengers.wanted)
   claim result.hints == counted_hints(@log, flight, result.passengers.wanted)

@@ -4,7 +4,7 @@ import ./lists { sorted_list }
 
 // Each spelling once, in alphabetical order.
 pub fn spellings(flight: Flight) -> List<Text> {
-  claim every word: Text { result.has(word) == flight.could_have(word) }
+  claim every word: Text { result.has(word) == flight.is_spelling(word) }
   claim result.all_distinct(word => word) and result.is_sorted()
 
   var found = Set<Text>(), starts: List<Text> = [""]
@@ -14,15 +14,15 @@ pub fn spellings(flight: Flight) -> List<Text> {
 
     // Every spelling that's no longer than this has been found.
     invariant every word: Text {
-      found.has(word) == (flight.could_have(word) and word.size <= size)
+      found.has(word) == (flight.is_spelling(word) and word.size <= size)
     }
 
     starts = lengthen(flight, size, starts)
     if size + 1 < flight.shortest { continue }
     for at, start in starts {
-      invariant every word in found { flight.could_have(word) and word.size <= size + 1 }
+      invariant every word in found { flight.is_spelling(word) and word.size <= size + 1 }
       invariant every word: Text {
-        if flight.could_have(word) and word.size <= size { found.has(word) }
+        if flight.is_spelling(word) and word.size <= size { found.has(word) }
       }
 
       invariant every i in 0..at { found.has(starts[i]) }
@@ -35,7 +35,7 @@ pub fn spellings(flight: Flight) -> List<Text> {
 }
 
 // Whether a word keeps every rule of the flight's names, apart from their lengths.
-spec fn could_start(flight: Flight, word: [u8]) -> Bool {
+spec fn starts_a_spelling(flight: Flight, word: [u8]) -> Bool {
   (every letter in word { flight.consonants.has(letter) or flight.vowels.has(letter) })
     and (every at in 1..word.size {
       flight.vowels.has(word[at]) != flight.vowels.has(word[at - 1])
@@ -44,9 +44,9 @@ spec fn could_start(flight: Flight, word: [u8]) -> Bool {
 }
 
 spec fn are_all_starts(flight: Flight, size: Int, starts: [Text]) -> Bool {
-  (every start in starts { start.size == size and could_start(flight, start) })
+  (every start in starts { start.size == size and starts_a_spelling(flight, start) })
     and every word: List<u8> {
-      if word.size == size and could_start(flight, word) {
+      if word.size == size and starts_a_spelling(flight, word) {
         any start in starts { start.bytes == word }
       }
     }
@@ -59,12 +59,12 @@ fn lengthen(flight: Flight, size: Int, starts: [Text]) -> List<Text> {
 
   longer = starts.flat_map(start => continuations(flight, start))
   prove every word: List<u8> {
-    if word.size == size + 1 and could_start(flight, word) {
+    if word.size == size + 1 and starts_a_spelling(flight, word) {
       any next in longer { next.bytes == word }
     }
   } by {
-    if word.size == size + 1 and could_start(flight, word) {
-      prove could_start(flight, word[..size])
+    if word.size == size + 1 and starts_a_spelling(flight, word) {
+      prove starts_a_spelling(flight, word[..size])
     }
   }
 
@@ -72,14 +72,16 @@ fn lengthen(flight: Flight, size: Int, starts: [Text]) -> List<Text> {
 }
 
 fn continuations(flight: Flight, start: Str) -> List<Text> {
-  claim if could_start(flight, start) {
-    every word in result { word.size == start.size + 1 and could_start(flight, word) }
+  claim if starts_a_spelling(flight, start) {
+    every word in result {
+      word.size == start.size + 1 and starts_a_spelling(flight, word)
+    }
   }
 
   claim every word: List<u8> {
     if word.size == start.size + 1
         and word[..start.size] == start.bytes
-        and could_start(flight, word) {
+        and starts_a_spelling(flight, word) {
       any next in result { next.bytes == word }
     }
   }
@@ -89,7 +91,7 @@ fn continuations(flight: Flight, start: Str) -> List<Text> {
   prove every word: List<u8> {
     if word.size == start.size + 1
         and word[..start.size] == start.bytes
-        and could_start(flight, word) {
+        and starts_a_spelling(flight, word) {
       letters.has(word[start.size]) and word == start.bytes + [word[start.size]]
     }
   }

@@ -66,7 +66,7 @@ view Card(traveler: Int, notes: Notes) {
       <Orders orders={notes.orders()}/>
       <Spellings total={notes.fitting.size} shown={notes.shortlist()}/>
       if lettering.sign is some(sign)
-          and game.flight.sounds_like_a_name(sign)
+          and game.flight.passes_spelling_check(sign)
           and not @clues.is_empty() {
         <Verdict guess={sign} clues={@clues}/>
       }
