@@ -115,7 +115,7 @@ all of their answers. Travelers with the same candidates share a *pool* on the p
 | A hint is the best on offer | There's a hint exactly when one has been taken since the last sign and someone is waiting. No offer has a smaller worst case, counting every waiting traveler, and a tie goes to a possible name. The number beside each offer is its worst case. A hint counts listed names, even on a sealed flight. | worst_case, hint, round |
 | A hint is worth its star | No listed name that fits a waiting traveler's answers has a smaller worst case than the hint's sign, and the best of those names is on offer. | hint, round |
 | A hint helps | The offers are different, valid signs that haven't been used, with a possible name for each waiting traveler. None leaves anyone more candidates than its number. The best one meets someone or crosses off a name, and puts none back, so following hints finishes a flight. | round, progress |
-| The notebook is exact | A traveler's spellings are just the words that could be a name and would have given all of their answers, each once and in order, whichever earlier notes were used to save time. Their real name is always one. They're listed exactly when there are eight or fewer. There's a length exactly when they all have it. A tile's least and most are those of the spellings, and a box has just the letters that they have in that place, in order. Each note on order is true of them all. | spellings, notes, orders, round, shift |
+| The notebook is exact | A traveler's spellings are just the words that could be a name and would have given all of their answers, each once and in order, whichever earlier notes were used to save time. Their real name is always one. They're listed exactly when there are eight or fewer. There's a length exactly when they all have it. A tile's least and most are those of the spellings, and a box has just the letters that they have in that place, in order. Each note on order is true of them all. | spellings, notes, reuse, orders, round, shift |
 | A verdict is fair | The notebook judges spellings, and no other word. It rules one out exactly when a traveler of that name would have given a different answer. | flights, clues |
 | A worst case is exact | The line above the field gives the largest group that would answer the sign alike, among any one waiting traveler's candidates, or their spellings on a sealed flight. It says that a sign would tell nothing exactly when the sign could neither rule out any of those nor meet anyone. | forecast, worst_case, round |
 | The ending is honest | A line-up's top row spells the sign, its bottom row spells the name, and it marks as many edits as the answer. "Names left" counts the names that fit that traveler's answers up to that sign. | lineup, round |

@@ -22,51 +22,24 @@ pub type Notes {
   }
   claim @fitting.all_distinct(word => word) and @fitting.is_sorted()
 
-// Sifting Vasiro's spellings by 100 answers takes too long to do at every sign. So this goes on
-// from any earlier notes whose answers these begin with. Which ones it's given can't change the
-// result.
-internal fn Notes.new(flight: Flight, take clues: List<Clue>, earlier: [Notes]) -> Notes {
+internal fn Notes.new(flight: Flight, take clues: List<Clue>) -> Notes {
   claim result.flight == flight and result.clues == clues
 
-  usable = earlier.filter(notes => notes.flight == flight and clues.starts_with(notes.clues))
-  fitting = match usable.max_by(notes => notes.clues.size) {
-    some(notes) => {
-      // The earlier notes have done the first stage.
-      prove notes.flight == flight and notes.clues == clues[..notes.clues.size]
-      proof sifts_in_stages(spellings(flight), clues, notes.clues.size)
-      candidates(notes.fitting, clues[notes.clues.size..])
-    }
-    none => candidates(spellings(flight), clues)
-  }
-
-  prove fitting == spellings(flight).filter(word => fits(word, clues))
-  Notes { flight, clues, fitting }
+  // Before any answer, every spelling fits.
+  Notes { flight, clues: [], fitting: spellings(flight) }.continued_to(clues)
 }
 
-// Adds notes on the answers that travelers gave alike before they parted, so that a reload sifts
-// the spellings by those only once.
-internal fn with_shared_notes(
-  flight: Flight,
-  answers: [List<Clue>],
-  take earlier: List<Notes>,
-) -> List<Notes> {
-  for clues in answers {
-    for shared in answers.map(others => turns_alike(clues, others)).sorted() {
-      if earlier.any(notes => notes.clues.size >= shared and clues.starts_with(notes.clues)) {
-        continue
-      }
+// The notes on a longer run of answers. It sifts only by the ones that are new.
+internal fn Notes.continued_to(self, take clues: List<Clue>) -> Notes {
+  proved require clues.starts_with(@clues)
+  claim result.flight == @flight and result.clues == clues
 
-      earlier.push(Notes(flight, clues[..shared], earlier))
-    }
-  }
-
-  earlier
-}
-
-fn turns_alike(one: [Clue], other: [Clue]) -> Int {
-  var turns = 0
-  while turns < one.size and one[turns] == other.get(turns) { turns += 1 }
-  turns
+  // These notes have done the first stage.
+  prove @clues == clues[..@clues.size]
+  proof sifts_in_stages(spellings(@flight), clues, @clues.size)
+  fitting = candidates(@fitting, clues[@clues.size..])
+  prove fitting == spellings(@flight).filter(word => fits(word, clues))
+  Notes { flight: @flight, clues, fitting }
 }
 
 // The spellings themselves, once there are few enough to choose from.

@@ -1,7 +1,7 @@
 import ./distance { distance }
 
-fn notes_on_moko(signs: List<Text>, earlier: [Notes] = []) -> Notes {
-  Notes(:noon, signs.map(sign => Clue { sign, edits: distance(sign, "MOKO") }), earlier)
+fn notes_on_moko(signs: List<Text>) -> Notes {
+  Notes(:noon, signs.map(sign => Clue { sign, edits: distance(sign, "MOKO") }))
 }
 
 fn boxes(notes: Notes) -> List<Text> { notes.places().map(letters => letters.utf8_lossy()) }
@@ -35,15 +35,4 @@ test "a short sign means nothing for the order until the length is settled, by w
   expect notes_on_moko(["TM"]).orders().is_empty()
   expect notes_on_moko(["TM", "MK"]).orders()
     == [Order { letters: "TM", is_found: false }, Order { letters: "MK", is_found: true }]
-}
-
-test "earlier notes change nothing, even if they're on other answers or another flight" {
-  earlier = each(
-    notes_on_moko(["TOKO"]),
-    notes_on_moko(["TOKO", "OOOOO"]),
-    notes_on_moko(["TOKO", "OOOOO", "TMK"]),
-    Notes(:noon, [Clue { sign: "TOKO", edits: 2 }], []),
-    Notes(:midnight, [], []),
-  )
-  expect notes_on_moko(["TOKO", "OOOOO"], earlier: [earlier]) == notes_on_moko(["TOKO", "OOOOO"])
 }

@@ -5,8 +5,9 @@ import ./edits { zero_means_same }
 import ./flights { Flight }
 import ./forecast { Forecast, forecast }
 import ./hint { Hint, advise, are_waiting }
-import ./notes { Notes, with_shared_notes }
+import ./notes { Notes }
 import ./passengers { Passengers }
+import ./reuse { notes_on_each }
 import ./sign { Sign, is_sign }
 import ./worst_case { is_possible, largest_group, worst_case }
 
@@ -147,7 +148,7 @@ pub fn Round.names_left(self, traveler: Int) -> List<Int> {
 }
 
 // The notes on each traveler, which are made from the flight and their answers alone. Any earlier
-// notes only save time.
+// notes only save time, as reuse.stet explains.
 pub fn Round.notebook(self, flight: Flight, earlier: [Notes]) -> List<Notes> {
   claim result.size == @passengers.wanted.size
   claim every traveler, notes in result {
@@ -159,9 +160,7 @@ pub fn Round.notebook(self, flight: Flight, earlier: [Notes]) -> List<Notes> {
     if flight.is_spelling(name) { result[traveler].fitting.has(name) }
   }
 
-  answers = @travelers().map(traveler => @clues(traveler))
-  known = with_shared_notes(flight, answers, earlier)
-  answers.map(clues => Notes(flight, clues, known))
+  notes_on_each(flight, @travelers().map(traveler => @clues(traveler)), earlier)
 }
 
 // The candidates of each traveler who is still waiting.

@@ -10,10 +10,10 @@ pub live notes: List<Notes> = if game.flight.access == :sealed {
   []
 }
 
-// Each flight's latest notes are kept, so that a new sign is the only one left to work through. An
-// ending shows no notes, so none are worked out for it.
+// Each flight's latest notes. This only keeps them, and rules/reuse.stet decides which are of use.
 var earlier_notes = Map<Flight, List<Notes>>()
 
+// A live value is worked out only when it's read. An ending shows no notes, so this stops there.
 task keep_notes {
   run while not game.round.is_over()
   restart on @notes
