@@ -7,8 +7,13 @@ const memory = 2s
 // A finger never comes down twice on the very same pixel.
 const same_spot_pixels = 24.0
 
-// Each keeps its event and not its place, since reading that moves a page test to Chromium.
+// A tap is over: a finger or the mouse's button has come up, on anything but Hint. It keeps its
+// event and not its place, since reading that moves a page test to Chromium.
 data Tap { event: browser.PointerEvent, time: MonotonicTime }
+
+// A press has only begun: one has gone down, anywhere, and may yet become a click on Hint. That
+// click comes after the press has ended, by when it may have been noted as a tap itself. So it
+// keeps the taps of the two seconds before it began, and is compared with just those.
 data Press { event: browser.PointerEvent, taps_before: List<Tap> }
 
 var taps_elsewhere = List<Tap>()

@@ -31,8 +31,7 @@
 .keys .end { margin-inline-start: auto }
 .keys .end > :global(button) { height: 2.5rem }
 
-/* A letter can shorten the list or the notes. This is as tall as the window, and keeps the page from
-   getting so short that it would scroll back and move the keys. */
+/* See Strut in desk.stet. Nothing around it is positioned, so 100% is the window's height. */
 .strut { position: absolute; width: 1px; height: 100%; visibility: hidden }
 
 /* It stays in sight for as long as the keys do, even if the field has been scrolled away. */

@@ -9,6 +9,7 @@ import ../state/notebook
 import ./radio { Radio }
 
 pub view Desk() {
+  // How far the page was scrolled when a key was last tapped, which is where the strut stands.
   var scroll_at_tap = 0.0
 
   <form class="desk" on.submit={game.hold_up()}>
@@ -48,8 +49,15 @@ pub view Desk() {
       <Key on.press={lettering.letter("")}>"Blank"</Key>
       <span class="end"><Radio/></span>
     </div>
-    if lettering.draft is not none { <div class="strut" style.top="{@scroll_at_tap}px"></div> }
+    if lettering.draft is not none { <Strut top={@scroll_at_tap}/> }
   </form>
+}
+
+// A letter can shorten the list or the notes. At the foot of the page, the browser would then
+// scroll back, and move the keys under the finger. This unseen box is as tall as the window, so the
+// page stays long enough to be scrolled as far as `top`.
+view Strut(top: F64) {
+  <div class="strut" style.top="{top}px"></div>
 }
 
 // A click or a tap leaves the sign ready for Enter. Pressed from the keyboard, a key keeps the
