@@ -63,16 +63,20 @@ pub type Outcome = started | already_here | needs_a_yes
 
 // Starts a link's shift, unless it's this one, or this one is in progress.
 pub fn follow_link(edit shift: Shift, number: ShiftNumber) -> Outcome {
-  spec was_over = every flight in Flight.all { (old shift).round(flight).is_over() }
-  claim (result == :already_here) == (old shift.number == number)
-  claim (result == :needs_a_yes) == (old shift.number != number and old shift.is_in_progress())
-  claim if result == :started { shift == Shift(number) } else { shift == old shift }
-  claim result == :needs_a_yes or shift.number == number
-
   // A link never changes the shift that it names, or offers to.
-  claim if old shift.number == number { shift == old shift and result != :needs_a_yes }
+  claim if old shift.number == number { result == :already_here and shift == old shift }
+
+  // A link to another shift starts it afresh, but over a shift in progress it only asks.
+  claim if old shift.number != number {
+    if old shift.is_in_progress() {
+      result == :needs_a_yes and shift == old shift
+    } else {
+      result == :started and shift == Shift(number)
+    }
+  }
 
   // A link never costs a sign or a hint while anyone is waiting.
+  spec was_over = every flight in Flight.all { (old shift).round(flight).is_over() }
   claim every flight in Flight.all {
     round = (old shift).round(flight)
     was_over or (round.signs.is_empty() and round.hints.is_empty()) or shift == old shift
