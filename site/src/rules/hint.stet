@@ -12,6 +12,61 @@ pub data Offer { sign: Text, worst_case: Int }
 
 pub type Hint { pub readonly offers: List<Offer>, pub readonly best: Text }
 
+// All that a hint promises, when these signs have been used. Round.hint claims it for the page.
+internal spec fn Hint.keeps_its_promises(self, candidates: [List<Text>], used: [Text]) -> Bool {
+  @offers_different_new_signs(used)
+    and @gives_each_worst_case(candidates)
+    and @picks_the_smallest_worst_case(candidates)
+    and @gives_a_tie_to_a_name(candidates)
+    and @offers_each_travelers_best_name(candidates)
+    and @offers_the_best_name_of_all(candidates)
+}
+
+spec fn Hint.offers_different_new_signs(self, used: [Text]) -> Bool {
+  @offers.all_distinct(offer => offer.sign)
+    and every offer in @offers { is_sign(offer.sign) and not used.has(offer.sign) }
+}
+
+// Nobody who's waiting is left out of the number beside an offer.
+spec fn Hint.gives_each_worst_case(self, candidates: [List<Text>]) -> Bool {
+  every offer in @offers {
+    offer.worst_case == worst_case(offer.sign, candidates)
+      and every names in candidates { largest_group(offer.sign, names) <= offer.worst_case }
+  }
+}
+
+spec fn Hint.picks_the_smallest_worst_case(self, candidates: [List<Text>]) -> Bool {
+  (any offer in @offers { offer.sign == @best })
+    and every offer in @offers { worst_case(@best, candidates) <= offer.worst_case }
+}
+
+spec fn Hint.gives_a_tie_to_a_name(self, candidates: [List<Text>]) -> Bool {
+  is_possible(@best, candidates) or every offer in @offers {
+    if is_possible(offer.sign, candidates) { worst_case(@best, candidates) < offer.worst_case }
+  }
+}
+
+spec fn Hint.offers_each_travelers_best_name(self, candidates: [List<Text>]) -> Bool {
+  every names in candidates {
+    any offer in @offers {
+      names.has(offer.sign) and is_unbeaten(offer.sign, names, candidates)
+    }
+  }
+}
+
+// It's there even when nonsense does better.
+spec fn Hint.offers_the_best_name_of_all(self, candidates: [List<Text>]) -> Bool {
+  any offer in @offers {
+    is_possible(offer.sign, candidates)
+      and every names in candidates { is_unbeaten(offer.sign, names, candidates) }
+  }
+}
+
+// Whether none of the names has a smaller worst case than the sign.
+spec fn is_unbeaten(sign: Text, names: [Text], candidates: [List<Text>]) -> Bool {
+  every name in names { worst_case(sign, candidates) <= worst_case(name, candidates) }
+}
+
 // Every traveler has candidates, and each of those is a sign that hasn't been held up.
 internal spec fn are_waiting(candidates: [List<Text>], used: [Text]) -> Bool {
   every names in candidates {
@@ -23,38 +78,7 @@ internal spec fn are_waiting(candidates: [List<Text>], used: [Text]) -> Bool {
 internal fn advise(flight: Flight, candidates: [List<Text>], used: [Text]) -> Hint? {
   proved require are_waiting(candidates, used)
   claim (result is none) == candidates.is_empty()
-  claim if result is some(given) {
-    given.offers.all_distinct(offer => offer.sign)
-      and (every offer in given.offers { is_sign(offer.sign) and not used.has(offer.sign) })
-      and every names in candidates {
-        any offer in given.offers {
-          names.has(offer.sign) and is_unbeaten(offer.sign, names, candidates)
-        }
-      }
-  }
-
-  claim if result is some(given) {
-    (any offer in given.offers { offer.sign == given.best }) and every offer in given.offers {
-      offer.worst_case == worst_case(offer.sign, candidates)
-        and worst_case(given.best, candidates) <= offer.worst_case
-        and every names in candidates { largest_group(offer.sign, names) <= offer.worst_case }
-    }
-  }
-
-  claim if result is some(given) {
-    any offer in given.offers {
-      is_possible(offer.sign, candidates)
-        and every names in candidates { is_unbeaten(offer.sign, names, candidates) }
-    }
-  }
-
-  claim if result is some(given) and not is_possible(given.best, candidates) {
-    every offer in given.offers {
-      if is_possible(offer.sign, candidates) {
-        worst_case(given.best, candidates) < offer.worst_case
-      }
-    }
-  }
+  claim if result is some(given) { given.keeps_its_promises(candidates, used) }
 
   if candidates.is_empty() { return none }
   offered = offered_signs(flight, candidates, used)
@@ -157,11 +181,6 @@ fn best_names(candidates: [List<Text>]) -> List<Text> {
   }
 
   chosen
-}
-
-// Whether none of the names has a smaller worst case than the sign.
-spec fn is_unbeaten(sign: Text, names: [Text], candidates: [List<Text>]) -> Bool {
-  every name in names { worst_case(sign, candidates) <= worst_case(name, candidates) }
 }
 
 spec fn has_best_of(signs: [Text], names: [Text], candidates: [List<Text>]) -> Bool {

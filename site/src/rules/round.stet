@@ -8,8 +8,8 @@ import ./hint { Hint, advise, are_waiting }
 import ./notes { Notes }
 import ./passengers { Passengers }
 import ./reuse { notes_on_each }
-import ./sign { Sign, is_sign }
-import ./worst_case { is_possible, largest_group, worst_case }
+import ./sign { Sign }
+import ./worst_case { worst_case }
 
 pub type Round {
   pub readonly passengers: Passengers,
@@ -208,22 +208,8 @@ pub fn Round.hint(self, flight: Flight) -> Hint? {
   // There's a hint whenever one has been paid for and someone is waiting, and never a free one.
   claim (result is not none) == (@hints.has(@signs.size) and not @is_over())
 
-  // It picks the offer with the smallest worst case, over all the travelers who are waiting.
-  claim if result is some(given) {
-    (any offer in given.offers { offer.sign == given.best }) and every offer in given.offers {
-      offer.worst_case == worst_case(offer.sign, @waiting_candidates())
-        and worst_case(given.best, @waiting_candidates()) <= offer.worst_case
-    }
-  }
-
-  // A tie goes to a possible name.
-  claim if result is some(given) and not is_possible(given.best, @waiting_candidates()) {
-    every offer in given.offers {
-      if is_possible(offer.sign, @waiting_candidates()) {
-        worst_case(given.best, @waiting_candidates()) < offer.worst_case
-      }
-    }
-  }
+  // It keeps each promise in hint.stet, over all the travelers who are waiting.
+  claim if result is some(given) { given.keeps_its_promises(@waiting_candidates(), @signs) }
 
   // The star never buys a worse sign than a listed name that fits someone who's waiting.
   claim if result is some(given) {
@@ -232,32 +218,6 @@ pub fn Round.hint(self, flight: Flight) -> Hint? {
         if not @signs.has(own_name) and fits(name, @clues(traveler)) {
           worst_case(given.best, @waiting_candidates()) <= worst_case(name, @waiting_candidates())
         }
-      }
-    }
-  }
-
-  // The best of those names is on offer, even when nonsense does better.
-  claim if result is some(given) {
-    any offer in given.offers {
-      is_possible(offer.sign, @waiting_candidates()) and every names in @waiting_candidates() {
-        every name in names { offer.worst_case <= worst_case(name, @waiting_candidates()) }
-      }
-    }
-  }
-
-  // The player could hold up any of the offers, and none is there twice.
-  claim if result is some(given) {
-    given.offers.all_distinct(offer => offer.sign)
-      and every offer in given.offers { is_sign(offer.sign) and not @signs.has(offer.sign) }
-  }
-
-  // Nobody who's waiting is overlooked, either in what's offered or in how it's weighed.
-  claim if result is some(given) {
-    every traveler, name in @passengers.wanted {
-      if not @signs.has(name) {
-        names = @candidates(traveler)
-        (any offer in given.offers { names.has(offer.sign) })
-          and every offer in given.offers { largest_group(offer.sign, names) <= offer.worst_case }
       }
     }
   }
