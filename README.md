@@ -214,6 +214,16 @@ range, that a view asks about a traveler and a turn that exist, and that some sp
   table of flights would change the names in saved shifts, so a test pins the lists and travelers
   of the first and last shifts.
 
+## Limits
+
+- On a phone, the next flight can open scrolled past its briefing and its par.
+- The log of signs can scroll sideways on a touch screen 320 pixels wide.
+- A link replaces a finished shift without asking, and also a shift that a full store couldn't save.
+- A link that starts a shift in a second tab changes the first tab too, where a lettered sign stays.
+- `?shift=7/` and the like are bad links.
+- The page's own keys ignore the caret, and an emptied field is a blank sign.
+- Following hints alone can miss par, most often on Heviron.
+
 ## Stet's parts
 
 The page uses the starter's look, icons, dialog and tabs, extra/data_table for its three tables, and
