@@ -1,12 +1,36 @@
 // The page as a whole. In shift 1, the first traveler is MIRAK.
-import test_tabs { css, open_tab, role }
-import ./helpers { hold_up, logged, open_after }
+import test_tabs { BrowserTab, css, open_tab, role }
+import ./helpers { go_to, hold_up, letter_sign, line, logged, open_after }
 
 with test_tabs
 
 test "each sign is logged with its answer, newest first" {
   tab = open_after("Korima", ["mirik", "", "RIKA"])
   expect logged(tab) == ["3", "RIKA", "3", "2", "blank", "5", "1", "MIRIK", "1"]
+}
+
+// Presses Enter on a sign, as README.md says to, and returns what the traveler says.
+fn reply_to(tab: BrowserTab, sign: Str) -> Text {
+  letter_sign(tab, sign)
+  tab.press("enter")
+  line(tab, ".scene figcaption").cut_text(": ").1 else ""
+}
+
+test "the two games in README.md go as they're shown" {
+  tab = open_tab("/")
+  expect tab.count(css(".possible")) == 15
+  expect reply_to(tab, "") == "“5 edits.”"
+  expect line(tab, ".possible") == "AKIMI KIROM MIKIR MIRAK MIRIK"
+  expect reply_to(tab, "MIRIK") == "“1 edit.”" and line(tab, ".possible") == "MIRAK"
+  expect reply_to(tab, "MIRAK") == "“That's me!”"
+  expect line(tab, ".result .won") == "★Everyone met ★3 signs or fewer ★No hints"
+
+  go_to(tab, "Tomeka")
+  expect line(tab, ".total") == "864 spellings fit"
+  expect reply_to(tab, "TOKO") == "“1 edit.”" and line(tab, ".total") == "14 spellings fit"
+  expect reply_to(tab, "NOKO") == "“1 edit.”"
+  expect line(tab, ".total, .spelling") == "1 spelling fits MOKO"
+  expect reply_to(tab, "MOKO") == "“That's me!”"
 }
 
 test "the examples in the help have the answers that their words explain" {
